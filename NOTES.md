@@ -1,0 +1,21 @@
+# Notes
+
+## Open questions
+SPEC.md is silent on these. Each has the answer that the package gives today.
+
+- **Does a line error after the fixture's last channel spoil the frame?** No. The frame is applied
+  as soon as that channel arrives.
+- **Does a spoiled frame restart a command's hold?** No, since such a frame "changes nothing". The
+  hold does restart if sound frames stay away long enough for the signal to count as lost.
+- **May a command fire if its value is already there at power-up?** No, it has to be let go first.
+  Otherwise a reset that restarts the firmware would fire again and again.
+
+## What must always hold
+1. A two-byte level never mixes bytes from different frames. All my levels come from one frame.
+2. A frame with a line error before my last channel changes nothing. Nor does one that ends early,
+   or one of another type.
+3. A sound frame always sets my levels, from my own channels and nobody else's.
+4. A reset, or any other command, fires only after its value has been held for the full time.
+5. It then fires only once, until I let go of it, even if the signal drops out or the fixture restarts.
+6. When the signal is lost, my light does what I configured, on time, and recovers with the signal.
+7. Nothing on the cable can crash the receiver or make it use more memory.
