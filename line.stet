@@ -1,0 +1,106 @@
+// The timing scheme, and the counting of slots within a frame.
+//
+// A frame is a break, a type byte, and then up to 512 level bytes, one for each slot. The bytes
+// carry no labels and no checksum, so the limits below are chosen to make timing expose whatever
+// would shift the count.
+
+must not panic
+
+// A longer low pulse is a fault in the cable, which could end anywhere in a frame.
+const shortest_break = 200us
+const longest_break = 1ms
+
+// From the end of the break to the end of the type byte. If a short circuit ends in the middle of a
+// frame, the next whole byte comes sooner than this, so it doesn't pass for the start of a frame.
+const earliest_type_byte = 120us
+const latest_type_byte = 150us
+
+// From the end of one byte to the end of the next. The latest is less than twice the earliest, so
+// no byte or break can go missing unnoticed.
+const earliest_level_byte = 40us
+const latest_level_byte = 70us
+
+const level_frame_type: u8 = 0
+
+pub const slot_count = 512
+
+pub type Slot = Int where 1 <= it <= slot_count
+pub type Span = Duration where it >= 0s
+
+// What the driver saw on the line.
+pub type Event =
+  | byte(u8)  // A byte has arrived whole.
+  | low(Duration)  // The line has gone high, after being low for this long.
+  | error  // The UART had a framing, noise or overrun error. Send this in place of the byte.
+  | tick  // Nothing has happened, but time has passed.
+
+// Why a frame wasn't applied.
+pub type Reason =
+  | line_error      // An error, or a low pulse that wasn't a break.
+  | mistimed        // A byte came too early or too late.
+  | too_short       // The next break came before the fixture's last channel.
+  | other_type(u8)  // It isn't a level frame. That's no fault.
+
+pub type Step = nothing | slot(Slot, u8) | skipped(Reason)
+
+type Phase = wants_break | wants_type | wants_level
+
+// Follows each frame as far as last_slot, and ignores the rest of it.
+pub type Line {
+  pub readonly last_slot: Slot,
+  phase: Phase = :wants_break,
+  next_slot: Slot = 1,
+  quiet: Span = 0s,  // The time since the frame's latest break or byte.
+}
+
+pub fn Line.new(last_slot: Slot) -> Line { Line { last_slot } }
+
+pub fn Line.hear(edit self, event: Event, elapsed: Span) -> Step {
+  match event {
+    :byte(value) => @hear_byte(value, @quiet + elapsed)
+    :low(length) => if shortest_break <= length <= longest_break {
+      @start()
+    } else {
+      @skip(:line_error)
+    }
+    :error => @skip(:line_error)
+    :tick => {
+      @quiet += elapsed
+      :nothing
+    }
+  }
+}
+
+fn Line.hear_byte(edit self, value: u8, interval: Duration) -> Step {
+  @quiet = 0s
+  match @phase {
+    :wants_break => :nothing
+    :wants_type => {
+      if not (earliest_type_byte <= interval <= latest_type_byte) { return @skip(:mistimed) }
+      if value != level_frame_type { return @skip(:other_type(value)) }
+      @phase = :wants_level
+      :nothing
+    }
+    :wants_level => {
+      if not (earliest_level_byte <= interval <= latest_level_byte) { return @skip(:mistimed) }
+      slot = @next_slot
+      if slot < @last_slot { @next_slot += 1 } else { @phase = :wants_break }
+      :slot(slot, value)
+    }
+  }
+}
+
+fn Line.start(edit self) -> Step {
+  step = @skip(:too_short)
+  @phase = :wants_type
+  @next_slot = 1
+  @quiet = 0s
+  step
+}
+
+// Gives up the frame that's under way, if there is one.
+fn Line.skip(edit self, reason: Reason) -> Step {
+  if @phase == :wants_break { return :nothing }
+  @phase = :wants_break
+  :skipped(reason)
+}
