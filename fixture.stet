@@ -1,0 +1,58 @@
+// A fixture's channel map, and the checks that it fits in a frame.
+
+must not panic
+
+import ./line { Slot, slot_count }
+
+// Channels are numbered as in a fixture's manual, so channel 1 is the slot at its address.
+pub type Channel = Int where 1 <= it <= slot_count
+
+// One thing that the desk sets, such as intensity or pan. It runs from 0 to 255, or to 65,535 if it
+// has a fine channel, which may be anywhere in the map.
+pub data Level {
+  coarse: Channel,
+  fine: Channel? = none,
+  home: u16 = 0,  // The level until the first sound frame.
+}
+
+pub data Fixture { levels: List<Level> }
+
+pub type BadFixture =
+  | no_channels
+  | bad_address(Int)
+  | past_last_slot(Channel)
+  | channel_used_twice(Channel)
+  | home_too_high(Channel)
+
+BadFixture is Shown {
+  fn text(self) -> Text {
+    match self {
+      :no_channels => "the fixture has no channels"
+      :bad_address(address) => "address {address} isn't between 1 and {slot_count}"
+      :past_last_slot(channel) => "at this address, channel {channel} is past slot {slot_count}"
+      :channel_used_twice(channel) => "channel {channel} is used twice"
+      :home_too_high(channel) => "channel {channel} has one byte, so its home can't be over 255"
+    }
+  }
+}
+
+// Checks the map, and returns the slots that it takes up at this address, in rising order.
+pub fn Fixture.slots(self, address: Int) -> List<Slot> fails BadFixture {
+  first = Slot.of(address) else fail :bad_address(address)
+  var slots = List<Slot>()
+  for level in @levels {
+    if level.fine is none and level.home > 255 { fail :home_too_high(level.coarse) }
+    add_slot(edit slots, first, level.coarse)
+    if level.fine is some(fine) { add_slot(edit slots, first, fine) }
+  }
+
+  if slots.is_empty() { fail :no_channels }
+  slots.sort()
+  slots
+}
+
+fn add_slot(edit slots: List<Slot>, first: Slot, channel: Channel) fails BadFixture {
+  slot = Slot.of(first + channel - 1) else fail :past_last_slot(channel)
+  if slots.has(slot) { fail :channel_used_twice(channel) }
+  slots.push(slot)
+}

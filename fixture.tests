@@ -1,0 +1,25 @@
+test "a map may have gaps, and be in any order" {
+  fixture = Fixture { levels: [Level { coarse: 6, fine: 2 }, Level { coarse: 1 }] }
+  expect fixture.slots(1) == [1, 2, 6]
+  expect fixture.slots(507) == [507, 508, 512]
+}
+
+test "every channel has to fit in the frame" {
+  fixture = Fixture { levels: [Level { coarse: 1, fine: 2 }] }
+  expect fixture.slots(512) fails :past_last_slot(2)
+  address = each(0, 513, Int.min_value(), Int.max_value())
+  expect fixture.slots(address) fails :bad_address(_)
+}
+
+test "a channel has one use" {
+  expect Fixture { levels: [Level { coarse: 3, fine: 3 }] }.slots(1) fails :channel_used_twice(3)
+  shared = Fixture { levels: [Level { coarse: 1, fine: 2 }, Level { coarse: 2 }] }
+  expect shared.slots(9) fails :channel_used_twice(2)
+}
+
+test "a one-byte level's home fits in a byte" {
+  expect Fixture { levels: [Level { coarse: 1, home: 255 }] }.slots(1) == [1]
+  expect Fixture { levels: [Level { coarse: 1, home: 256 }] }.slots(1) fails :home_too_high(1)
+}
+
+expect Fixture { levels: [] }.slots(1) fails :no_channels
