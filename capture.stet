@@ -1,0 +1,35 @@
+// Keeps the bytes of a few slots as a frame passes, and shows them only once it has them all.
+
+must not panic
+
+import ./line { Slot }
+
+// The three lists line up, and have an item for each slot that's kept.
+pub type Capture {
+  pub readonly slots: List<Slot>,  // In rising order.
+  pub readonly live: List<u8>,     // From the latest whole frame.
+  staged: List<u8>,                // From the frame that's passing, up to next.
+  next: Size = 0,
+} where live.size == slots.size and staged.size == slots.size and next < slots.size
+
+pub fn Capture.new(take slots: List<Slot>) -> Capture {
+  require not slots.is_empty()
+
+  size = slots.size
+  Capture { slots, live: List.filled(size, u8(0)), staged: List.filled(size, u8(0)) }
+}
+
+// Takes each slot of a frame in turn, from slot 1. Returns true if that made a new frame live.
+pub fn Capture.offer(edit self, slot: Slot, value: u8) -> Bool {
+  if slot == 1 { @next = 0 }
+  if slot != @slots[@next] { return false }
+  @staged[@next] = value
+  if @next + 1 < @slots.size {
+    @next += 1
+    return false
+  }
+
+  // The next frame overwrites all of staged before it gets here, so nothing has to be copied.
+  swap(edit @live, edit @staged)
+  true
+}
