@@ -8,6 +8,7 @@ must only panic explicitly
 import ./capture { Capture }
 import ./fixture as map
 import ./line { Line }
+import ./watchdog { Watchdog }
 
 pub type Channel = map.Channel
 
@@ -19,18 +20,23 @@ pub type Span = line.Span
 pub type Fixture = map.Fixture
 pub type Level = map.Level
 pub type BadFixture = map.BadFixture
+pub type Signal = watchdog.Signal
 
 pub type Verdict = applied | skipped(Reason)
 
 // What one event led to.
 pub data Report {
   frame: Verdict? = none,  // A frame gets one verdict, as soon as that's certain.
+  signal: Signal? = none,  // The signal's new state, if it changed.
 }
+
+// Whether it's time to read the levels again. They never change otherwise.
+pub fn Report.has_new_levels(self) -> Bool { @frame == :applied or @signal == :gone }
 
 // A level, and the positions of its bytes in the capture.
 type Source { level: Level, coarse: Size, fine: Size? }
 
-pub type Receiver { line: Line, capture: Capture, sources: List<Source>, has_frame: Bool = false }
+pub type Receiver { line: Line, capture: Capture, watchdog: Watchdog, sources: List<Source> }
 
 // The address is the slot of the fixture's channel 1.
 pub fn Receiver.new(fixture: Fixture, address: Int) -> Receiver fails BadFixture {
@@ -41,27 +47,38 @@ pub fn Receiver.new(fixture: Fixture, address: Int) -> Receiver fails BadFixture
     fine: level.fine.map(fine => position(slots, address + fine - 1)),
   })
 
-  Receiver { line: Line.new(slots[slots.size - 1]), capture: Capture.new(slots), sources }
+  Receiver {
+    line: Line.new(slots[slots.size - 1]),
+    capture: Capture.new(slots),
+    watchdog: Watchdog.new(fixture.loss_delay),
+    sources,
+  }
 }
 
 fn position(slots: [Slot], slot: Int) -> Size {
   slots.find_where(each => each == slot) else panic("every channel in the map has a slot")
 }
 
-// Takes the next event on the line, and the time since the previous call.
+// Takes the next event on the line, and the time since the previous call. Only this moves
+// the receiver's clock, so send ticks while the line is quiet.
 pub fn Receiver.receive(edit self, event: Event, elapsed: Span) -> Report {
   var report = Report {}
+  signal_before = @signal()
+  @watchdog.pass(elapsed)
   match @line.hear(event, elapsed) {
     :nothing => {}
     :skipped(reason) => report.frame = :skipped(reason)
     :slot(slot, value) => if @capture.offer(slot, value) {
-      @has_frame = true
+      @watchdog.feed()
       report.frame = :applied
     }
   }
 
+  if @signal() != signal_before { report.signal = @signal() }
   report
 }
+
+pub fn Receiver.signal(self) -> Signal { @watchdog.signal }
 
 pub fn Receiver.level_count(self) -> Size { @sources.size }
 
@@ -70,8 +87,16 @@ pub fn Receiver.level(self, index: Size) -> u16 {
   require index < @level_count()
 
   source = @sources[index]
-  if not @has_frame { return source.level.home }
+  if is_at_home(source.level, @signal()) { return source.level.home }
   coarse = u16(@capture.live[source.coarse])
   fine = source.fine else return coarse
   coarse * 256 + u16(@capture.live[fine])
+}
+
+fn is_at_home(level: Level, signal: Signal) -> Bool {
+  match signal {
+    :waiting => true
+    :present | :lost => false
+    :gone => not level.stays_on_loss
+  }
 }

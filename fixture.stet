@@ -2,7 +2,7 @@
 
 must not panic
 
-import ./line { Slot, slot_count }
+import ./line { Slot, Span, slot_count }
 
 // Channels are numbered as in a fixture's manual, so channel 1 is the slot at its address.
 pub type Channel = Int where 1 <= it <= slot_count
@@ -12,10 +12,14 @@ pub type Channel = Int where 1 <= it <= slot_count
 pub data Level {
   coarse: Channel,
   fine: Channel? = none,
-  home: u16 = 0,  // The level until the first sound frame.
+  home: u16 = 0,  // The level until the first sound frame, and once the signal is gone.
+  stays_on_loss: Bool = false,  // Keeps its last level instead, so that a head doesn't swing away.
 }
 
-pub data Fixture { levels: List<Level> }
+pub data Fixture {
+  levels: List<Level>,
+  loss_delay: Span = 2s,  // How long the last levels are kept after the signal is lost.
+}
 
 pub type BadFixture =
   | no_channels

@@ -12,6 +12,8 @@ pub fn play(edit receiver: Receiver, events: [Timed]) -> List<Report> {
   reports
 }
 
+pub fn quiet(elapsed: Duration) -> List<Timed> { [Timed { event: :tick, elapsed }] }
+
 pub fn levels(receiver: Receiver) -> List<u16> {
   List.filled_by(receiver.level_count(), index => receiver.level(index))
 }

@@ -1,0 +1,35 @@
+// Notices when sound level frames stop coming.
+
+must not panic
+
+import ./line { Span }
+
+// A desk repeats its levels at least this often. It's enough for about nine full frames.
+pub const signal_timeout = 250ms
+
+pub type Signal =
+  | waiting  // There hasn't been a sound frame yet, so the levels are at home.
+  | present
+  | lost  // The last levels are kept, in case the signal comes back soon.
+  | gone  // The fixture's loss_delay has run out too, and the levels have gone home.
+
+pub type Watchdog {
+  pub readonly loss_delay: Span,
+  pub readonly signal: Signal = :waiting,
+  pub readonly silence: Span = 0s,  // The time since the latest sound frame.
+}
+
+pub fn Watchdog.new(loss_delay: Span) -> Watchdog { Watchdog { loss_delay } }
+
+pub fn Watchdog.pass(edit self, elapsed: Span) {
+  @silence += elapsed
+  if @silence > signal_timeout and @signal != :waiting {
+    @signal = if @silence - signal_timeout > @loss_delay { :gone } else { :lost }
+  }
+}
+
+// Call this when a sound frame is applied.
+pub fn Watchdog.feed(edit self) {
+  @signal = :present
+  @silence = 0s
+}
