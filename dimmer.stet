@@ -6,19 +6,21 @@ pub module
 must only panic explicitly
 
 import ./capture { Capture }
+import ./control { ControlChannel }
 import ./fixture as map
+import ./hold
 import ./line { Line }
 import ./watchdog { Watchdog }
 
-pub type Channel = map.Channel
-
-pub type Slot = line.Slot
-
 pub type Event = line.Event
 pub type Reason = line.Reason
+pub type Slot = line.Slot
 pub type Span = line.Span
 pub type Fixture = map.Fixture
 pub type Level = map.Level
+pub type Channel = map.Channel
+pub type Control = map.Control
+pub type Command = hold.Command
 pub type BadFixture = map.BadFixture
 pub type Signal = watchdog.Signal
 
@@ -28,6 +30,7 @@ pub type Verdict = applied | skipped(Reason)
 pub data Report {
   frame: Verdict? = none,  // A frame gets one verdict, as soon as that's certain.
   signal: Signal? = none,  // The signal's new state, if it changed.
+  command: Size? = none,   // The index of the command that fired, in the control channel's list.
 }
 
 // Whether it's time to read the levels again. They never change otherwise.
@@ -36,7 +39,13 @@ pub fn Report.has_new_levels(self) -> Bool { @frame == :applied or @signal == :g
 // A level, and the positions of its bytes in the capture.
 type Source { level: Level, coarse: Size, fine: Size? }
 
-pub type Receiver { line: Line, capture: Capture, watchdog: Watchdog, sources: List<Source> }
+pub type Receiver {
+  line: Line,
+  capture: Capture,
+  watchdog: Watchdog,
+  control: ControlChannel?,
+  sources: List<Source>,
+}
 
 // The address is the slot of the fixture's channel 1.
 pub fn Receiver.new(fixture: Fixture, address: Int) -> Receiver fails BadFixture {
@@ -51,6 +60,9 @@ pub fn Receiver.new(fixture: Fixture, address: Int) -> Receiver fails BadFixture
     line: Line.new(slots[slots.size - 1]),
     capture: Capture.new(slots),
     watchdog: Watchdog.new(fixture.loss_delay),
+    control: fixture.control.map(
+      given => ControlChannel.new(address + given.channel - 1, given.commands)
+    ),
     sources,
   }
 }
@@ -68,9 +80,13 @@ pub fn Receiver.receive(edit self, event: Event, elapsed: Span) -> Report {
   match @line.hear(event, elapsed) {
     :nothing => {}
     :skipped(reason) => report.frame = :skipped(reason)
-    :slot(slot, value) => if @capture.offer(slot, value) {
-      @watchdog.feed()
-      report.frame = :applied
+    :slot(slot, value) => {
+      if edit @control is some(channel) { channel.offer(slot, value, @watchdog.silence) }
+      if @capture.offer(slot, value) {
+        if edit @control is some(channel) { report.command = channel.confirm(@watchdog.silence) }
+        @watchdog.feed()
+        report.frame = :applied
+      }
     }
   }
 

@@ -2,6 +2,7 @@
 
 must not panic
 
+import ./hold { Command }
 import ./line { Slot, Span, slot_count }
 
 // Channels are numbered as in a fixture's manual, so channel 1 is the slot at its address.
@@ -16,8 +17,12 @@ pub data Level {
   stays_on_loss: Bool = false,  // Keeps its last level instead, so that a head doesn't swing away.
 }
 
+// The channel that carries commands. Their ranges can't overlap.
+pub data Control { channel: Channel, commands: List<Command> }
+
 pub data Fixture {
   levels: List<Level>,
+  control: Control? = none,
   loss_delay: Span = 2s,  // How long the last levels are kept after the signal is lost.
 }
 
@@ -27,6 +32,8 @@ pub type BadFixture =
   | past_last_slot(Channel)
   | channel_used_twice(Channel)
   | home_too_high(Channel)
+  | empty_command(Size)
+  | commands_overlap(Size, Size)
 
 BadFixture is Shown {
   fn text(self) -> Text {
@@ -36,6 +43,8 @@ BadFixture is Shown {
       :past_last_slot(channel) => "at this address, channel {channel} is past slot {slot_count}"
       :channel_used_twice(channel) => "channel {channel} is used twice"
       :home_too_high(channel) => "channel {channel} has one byte, so its home can't be over 255"
+      :empty_command(index) => "command {index}'s lowest value is above its highest"
+      :commands_overlap(a, b) => "commands {a} and {b} share a value"
     }
   }
 }
@@ -50,6 +59,11 @@ pub fn Fixture.slots(self, address: Int) -> List<Slot> fails BadFixture {
     if level.fine is some(fine) { add_slot(edit slots, first, fine) }
   }
 
+  if @control is some(control) {
+    add_slot(edit slots, first, control.channel)
+    check_commands(control.commands)
+  }
+
   if slots.is_empty() { fail :no_channels }
   slots.sort()
   slots
@@ -59,4 +73,15 @@ fn add_slot(edit slots: List<Slot>, first: Slot, channel: Channel) fails BadFixt
   slot = Slot.of(first + channel - 1) else fail :past_last_slot(channel)
   if slots.has(slot) { fail :channel_used_twice(channel) }
   slots.push(slot)
+}
+
+fn check_commands(commands: [Command]) fails BadFixture {
+  for index, command in commands {
+    if command.low > command.high { fail :empty_command(index) }
+    for earlier, other in commands[..index] {
+      if other.low <= command.high and command.low <= other.high {
+        fail :commands_overlap(earlier, index)
+      }
+    }
+  }
 }

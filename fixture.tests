@@ -23,3 +23,17 @@ test "a one-byte level's home fits in a byte" {
 }
 
 expect Fixture { levels: [] }.slots(1) fails :no_channels
+
+fn with_control(channel: Channel, ranges: [(u8, u8)]) -> Fixture {
+  commands = ranges.map(((low, high)) => Command { low, high, hold: 1s })
+  Fixture { levels: [Level { coarse: 1 }], control: Control { channel, commands } }
+}
+
+test "the control channel is part of the map, and each of its values has one meaning" {
+  expect with_control(3, [(10, 19), (0, 9), (20, 20)]).slots(5) == [5, 7]
+  expect with_control(1, []).slots(5) fails :channel_used_twice(1)
+  expect with_control(2, []).slots(512) fails :past_last_slot(2)
+  expect with_control(2, [(0, 9), (11, 10)]).slots(1) fails :empty_command(1)
+  overlapping: (u8, u8) = each((0, 10), (19, 30), (12, 13), (0, 255))
+  expect with_control(2, [(10, 19), overlapping]).slots(1) fails :commands_overlap(0, 1)
+}

@@ -1,0 +1,44 @@
+// Times the control channel's byte as it passes, and counts it only once its frame proves sound.
+//
+// A hold runs from byte to byte. Timing it between the ends of frames would let a command fire
+// early, when the last frame is slower than the first.
+
+must not panic
+
+import ./hold { Command, Hold, Reading }
+import ./line { Slot, Span }
+import ./watchdog { signal_timeout }
+
+// Both methods take the silence, which is the time since the latest sound frame.
+pub type ControlChannel {
+  slot: Slot,
+  hold: Hold,
+  value: u8 = 0,  // The byte in the frame that's passing.
+  pub readonly heard_at: Span = 0s,  // The silence when that byte arrived.
+  lead: Span = 0s,  // How long before the end of the latest sound frame its byte arrived.
+}
+
+pub fn ControlChannel.new(slot: Slot, take commands: List<Command>) -> ControlChannel {
+  ControlChannel { slot, hold: Hold.new(commands) }
+}
+
+pub fn ControlChannel.offer(edit self, slot: Slot, value: u8, silence: Span) {
+  if slot != @slot { return }
+  @value = value
+  @heard_at = silence
+}
+
+// Call this when a frame is applied. Returns the index of the command that fires, if one does.
+pub fn ControlChannel.confirm(edit self, silence: Span) -> Size? {
+  require silence >= @heard_at
+
+  reading = Reading {
+    value: @value,
+    interval: @lead + @heard_at,
+    follows_loss: silence > signal_timeout,
+  }
+
+  @lead = silence - @heard_at
+  @heard_at = 0s
+  @hold.observe(reading)
+}
