@@ -71,3 +71,7 @@ its range.
 **Cost.** A receiver's memory is in proportion to its own channels, and is allocated by `new`. An
 event takes 2 to 4 ns on a desktop processor, as measured by bench/main.stet over an hour of full
 frames.
+
+## What's proved
+
+- No series of events can make `receive` panic, hang or allocate.

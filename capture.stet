@@ -6,14 +6,16 @@ import ./line { Slot }
 
 // The three lists line up, and have an item for each slot that's kept.
 pub type Capture {
-  pub readonly slots: List<Slot>,  // In rising order.
-  pub readonly live: List<u8>,     // From the latest whole frame.
-  staged: List<u8>,                // From the frame that's passing, up to next.
+  pub readonly slots: List<Slot>,
+  pub readonly live: List<u8>,  // From the latest whole frame.
+  staged: List<u8>,             // From the frame that's passing, up to next.
   next: Size = 0,
 } where live.size == slots.size and staged.size == slots.size and next < slots.size
+  claim rises(@slots)
 
 pub fn Capture.new(take slots: List<Slot>) -> Capture {
   require not slots.is_empty()
+  proved require rises(slots)
 
   size = slots.size
   Capture { slots, live: List.filled(size, u8(0)), staged: List.filled(size, u8(0)) }
@@ -32,4 +34,10 @@ pub fn Capture.offer(edit self, slot: Slot, value: u8) -> Bool {
   // The next frame overwrites all of staged before it gets here, so nothing has to be copied.
   swap(edit @live, edit @staged)
   true
+}
+
+pub spec fn rises(slots: [Int]) -> Bool {
+  every i in 0..slots.size {
+    every j in 0..i { slots[j] < slots[i] }
+  }
 }

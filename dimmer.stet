@@ -3,7 +3,7 @@
 
 pub module
 
-must only panic explicitly
+must not panic
 
 import ./capture { Capture }
 import ./control { ControlChannel }
@@ -45,35 +45,61 @@ pub type Receiver {
   watchdog: Watchdog,
   control: ControlChannel?,
   sources: List<Source>,
+  pub readonly address: Slot,
 }
+  claim every source in @sources { source.is_placed(@capture.slots, @address) }
+  claim @line.last_slot == @capture.slots[@capture.slots.size - 1]
+  claim if @control is some(channel) { channel.heard_at <= @watchdog.silence }
 
 // The address is the slot of the fixture's channel 1.
 pub fn Receiver.new(fixture: Fixture, address: Int) -> Receiver fails BadFixture {
   slots = fixture.slots(address)
-  sources = fixture.levels.map(level => Source {
-    level,
-    coarse: position(slots, address + level.coarse - 1),
-    fine: level.fine.map(fine => position(slots, address + fine - 1)),
-  })
+  var sources = List<Source>()
+  for at, level in fixture.levels {
+    invariant sources.size == at
+    invariant every i, source in sources {
+      source.level == fixture.levels[i] and source.is_placed(slots, address)
+    }
+
+    prove fixture.has_channel(level.coarse)
+      and if level.fine is some(fine) { fixture.has_channel(fine) }
+    sources.push(Source {
+      level,
+      coarse: position(slots, address + level.coarse - 1),
+      fine: if level.fine is some(fine) { position(slots, address + fine - 1) } else { none },
+    })
+  }
+
+  var control_channel: ControlChannel? = none
+  if fixture.control is some(given) {
+    prove fixture.has_channel(given.channel)
+    control_channel =
+      ControlChannel.new(slots[position(slots, address + given.channel - 1)], given.commands)
+  }
 
   Receiver {
     line: Line.new(slots[slots.size - 1]),
     capture: Capture.new(slots),
     watchdog: Watchdog.new(fixture.loss_delay),
-    control: fixture.control.map(
-      given => ControlChannel.new(address + given.channel - 1, given.commands)
-    ),
+    control: control_channel,
     sources,
+    address,
   }
 }
 
 fn position(slots: [Slot], slot: Int) -> Size {
-  slots.find_where(each => each == slot) else panic("every channel in the map has a slot")
+  proved require slots.any(each => each == slot)
+  claim result < slots.size and slots[result] == slot
+
+  slots.find_where(each => each == slot) else never
 }
 
 // Takes the next event on the line, and the time since the previous call. Only this moves
 // the receiver's clock, so send ticks while the line is quiet.
 pub fn Receiver.receive(edit self, event: Event, elapsed: Span) -> Report {
+  claim never allocates
+  claim terminates
+
   var report = Report {}
   signal_before = @signal()
   @watchdog.pass(elapsed)
@@ -115,4 +141,16 @@ fn is_at_home(level: Level, signal: Signal) -> Bool {
     :present | :lost => false
     :gone => not level.stays_on_loss
   }
+}
+
+// The rest is for claims, and is never compiled.
+
+spec fn Source.is_placed(self, slots: [Int], address: Int) -> Bool {
+  @coarse < slots.size
+    and slots[@coarse] == address + @level.coarse - 1
+    and match (@fine, @level.fine) {
+      (some(at), some(fine)) => at < slots.size and slots[at] == address + fine - 1
+      (none, none) => true
+      else => false
+    }
 }

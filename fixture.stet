@@ -2,6 +2,7 @@
 
 must not panic
 
+import ./capture { rises }
 import ./hold { Command }
 import ./line { Slot, Span, slot_count }
 
@@ -51,28 +52,72 @@ BadFixture is Shown {
 
 // Checks the map, and returns the slots that it takes up at this address, in rising order.
 pub fn Fixture.slots(self, address: Int) -> List<Slot> fails BadFixture {
-  first = Slot.of(address) else fail :bad_address(address)
-  var slots = List<Slot>()
-  for level in @levels {
-    if level.fine is none and level.home > 255 { fail :home_too_high(level.coarse) }
-    add_slot(edit slots, first, level.coarse)
-    if level.fine is some(fine) { add_slot(edit slots, first, fine) }
+  claim if succeeds {
+    1 <= address <= slot_count and not result.is_empty() and rises(result)
   }
 
-  if @control is some(control) {
-    add_slot(edit slots, first, control.channel)
-    check_commands(control.commands)
+  claim if succeeds {
+    every slot in result { @has_channel(slot - address + 1) }
+  }
+
+  claim if succeeds {
+    every channel in 1..=slot_count {
+      if @has_channel(channel) { result.has(address + channel - 1) }
+    }
+  }
+
+  first = Slot.of(address) else fail :bad_address(address)
+  is_used = @used_channels()
+  var slots = List<Slot>()
+  for channel in 1..slot_count + 1 {
+    invariant rises(slots)
+    invariant every slot in slots {
+      first <= slot < first + channel - 1 and is_used[slot - first + 1]
+    }
+
+    invariant every done in 1..channel {
+      if is_used[done] { slots.has(first + done - 1) }
+    }
+
+    if is_used[channel] {
+      slots.push(Slot.of(first + channel - 1) else fail :past_last_slot(channel))
+    }
   }
 
   if slots.is_empty() { fail :no_channels }
-  slots.sort()
   slots
 }
 
-fn add_slot(edit slots: List<Slot>, first: Slot, channel: Channel) fails BadFixture {
-  slot = Slot.of(first + channel - 1) else fail :past_last_slot(channel)
-  if slots.has(slot) { fail :channel_used_twice(channel) }
-  slots.push(slot)
+// Indexed by channel, so item 0 is spare.
+type ChannelSet = [Bool; slot_count + 1]
+
+fn Fixture.used_channels(self) -> ChannelSet fails BadFixture {
+  claim if succeeds {
+    every channel in 1..=slot_count { result[channel] == @has_channel(channel) }
+  }
+
+  var is_used: ChannelSet = [false; slot_count + 1]
+  for at, level in @levels {
+    invariant every channel in 1..=slot_count {
+      is_used[channel] == any done in 0..at { @levels[done].has_channel(channel) }
+    }
+
+    if level.fine is none and level.home > 255 { fail :home_too_high(level.coarse) }
+    mark(edit is_used, level.coarse)
+    if level.fine is some(fine) { mark(edit is_used, fine) }
+  }
+
+  if @control is some(control) {
+    mark(edit is_used, control.channel)
+    check_commands(control.commands)
+  }
+
+  is_used
+}
+
+fn mark(edit is_used: ChannelSet, channel: Channel) fails BadFixture {
+  if is_used[channel] { fail :channel_used_twice(channel) }
+  is_used[channel] = true
 }
 
 fn check_commands(commands: [Command]) fails BadFixture {
@@ -84,4 +129,13 @@ fn check_commands(commands: [Command]) fails BadFixture {
       }
     }
   }
+}
+
+pub spec fn Fixture.has_channel(self, channel: Int) -> Bool {
+  (any at in 0..@levels.size { @levels[at].has_channel(channel) })
+    or (@control is some(control) and control.channel == channel)
+}
+
+spec fn Level.has_channel(self, channel: Int) -> Bool {
+  @coarse == channel or (@fine is some(fine) and fine == channel)
 }
