@@ -75,3 +75,8 @@ frames.
 ## What's proved
 
 - No series of events can make `receive` panic, hang or allocate.
+- Whatever came before, a frame is applied exactly when it's sound. Every level then has the value of
+  its own slots in the bytes since the latest break, so a two-byte level is never mixed.
+- Any other event changes no level and fires no command, except that levels go home when the signal
+  is reported `:gone`. So a frame with a line error before the last channel changes nothing.
+- Levels start at home, and the signal is `:lost` and `:gone` at exactly the times given above.

@@ -41,3 +41,14 @@ pub spec fn rises(slots: [Int]) -> Bool {
     every j in 0..i { slots[j] < slots[i] }
   }
 }
+
+// Whether everything that's wanted from a frame so far has been staged. bytes[n] is slot n.
+pub spec fn Capture.has_staged(self, bytes: [u8]) -> Bool {
+  bytes.size <= 1
+    or (@slots[@next] >= bytes.size
+      and every i in 0..@next { @slots[i] < bytes.size and @staged[i] == bytes[@slots[i]] })
+}
+
+pub spec fn Capture.shows(self, bytes: [u8]) -> Bool {
+  every i, slot in @slots { slot < bytes.size and @live[i] == bytes[slot] }
+}

@@ -53,6 +53,13 @@ pub type Receiver {
 
 // The address is the slot of the fixture's channel 1.
 pub fn Receiver.new(fixture: Fixture, address: Int) -> Receiver fails BadFixture {
+  claim if succeeds {
+    result.signal() == :waiting
+      and result.watchdog.loss_delay == fixture.loss_delay
+      and result.level_count() == fixture.levels.size
+      and every i, level in fixture.levels { result.level(i) == level.home }
+  }
+
   slots = fixture.slots(address)
   var sources = List<Source>()
   for at, level in fixture.levels {
@@ -99,6 +106,19 @@ fn position(slots: [Slot], slot: Int) -> Size {
 pub fn Receiver.receive(edit self, event: Event, elapsed: Span) -> Report {
   claim never allocates
   claim terminates
+
+  // Until a frame is applied, nothing changes but what the signal's going sends home.
+  claim if result.frame != :applied {
+    result.command is none and every i, source in @sources {
+      goes_home = result.signal == :gone and not source.level.stays_on_loss
+      @level(i) == if goes_home { source.level.home } else { (old self).level(i) }
+    }
+  }
+
+  claim @watchdog.silence
+    == if result.frame == :applied { 0s } else { old @watchdog.silence + elapsed }
+  claim (@signal() == :waiting) == ((old self).signal() == :waiting and result.frame != :applied)
+  claim result.signal == if @signal() == (old self).signal() { none } else { some(@signal()) }
 
   var report = Report {}
   signal_before = @signal()
@@ -153,4 +173,21 @@ spec fn Source.is_placed(self, slots: [Int], address: Int) -> Bool {
       (none, none) => true
       else => false
     }
+}
+
+internal spec fn Receiver.is_for(self, fixture: Fixture, address: Int) -> Bool {
+  @address == address
+    and @sources.size == fixture.levels.size
+    and every i, level in fixture.levels { @sources[i].level == level }
+}
+
+internal spec fn Receiver.last_slot(self) -> Int { @line.last_slot }
+
+internal spec fn Receiver.is_in_frame(self) -> Bool { @line.is_in_frame() }
+
+// Whether the receiver has counted and staged the frame that's under way.
+internal spec fn Receiver.is_following(self, bytes: [u8], quiet: Duration) -> Bool {
+  if @line.is_in_frame() {
+    @line.has_counted(bytes, quiet) and @capture.has_staged(bytes)
+  }
 }

@@ -104,3 +104,15 @@ fn Line.skip(edit self, reason: Reason) -> Step {
   @phase = :wants_break
   :skipped(reason)
 }
+
+pub spec fn Line.is_in_frame(self) -> Bool { @phase != :wants_break }
+
+// Whether the count is right, if these are the bytes since the break and the time since the
+// latest.
+pub spec fn Line.has_counted(self, bytes: [u8], quiet: Duration) -> Bool {
+  @quiet == quiet and match @phase {
+    :wants_break => true
+    :wants_type => bytes.size == 0 and @next_slot == 1
+    :wants_level => bytes.size == @next_slot and bytes[0] == 0 and @next_slot <= @last_slot
+  }
+}

@@ -18,6 +18,12 @@ pub type Watchdog {
   pub readonly signal: Signal = :waiting,
   pub readonly silence: Span = 0s,  // The time since the latest sound frame.
 }
+  claim match @signal {
+    :waiting => true
+    :present => @silence <= 250ms
+    :lost => 0s < @silence - 250ms <= @loss_delay
+    :gone => @silence - 250ms > @loss_delay
+  }
 
 pub fn Watchdog.new(loss_delay: Span) -> Watchdog { Watchdog { loss_delay } }
 
