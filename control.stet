@@ -11,11 +11,12 @@ import ./watchdog { signal_timeout }
 
 // Both methods take the silence, which is the time since the latest sound frame.
 pub type ControlChannel {
-  slot: Slot,
-  hold: Hold,
-  value: u8 = 0,  // The byte in the frame that's passing.
+  pub readonly slot: Slot,
+  pub readonly hold: Hold,
+  pub readonly value: u8 = 0,        // The byte in the frame that's passing.
   pub readonly heard_at: Span = 0s,  // The silence when that byte arrived.
-  lead: Span = 0s,  // How long before the end of the latest sound frame its byte arrived.
+  // How long before the end of the latest sound frame its byte arrived.
+  pub readonly lead: Span = 0s,
 }
 
 pub fn ControlChannel.new(slot: Slot, take commands: List<Command>) -> ControlChannel {

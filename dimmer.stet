@@ -191,3 +191,31 @@ internal spec fn Receiver.is_following(self, bytes: [u8], quiet: Duration) -> Bo
     @line.has_counted(bytes, quiet) and @capture.has_staged(bytes)
   }
 }
+
+internal spec fn Receiver.has_control(self, slot: Int, commands: [Command]) -> Bool {
+  @control is some(channel)
+    and channel.slot == slot
+    and 1 <= slot <= @line.last_slot
+    and channel.hold.commands == commands
+    and hold.are_apart(commands)
+}
+
+internal spec fn Receiver.has_timed(self, silence: Int, lead: Int) -> Bool {
+  @watchdog.silence.micros() == silence
+    and @control is some(channel)
+    and channel.lead.micros() == lead
+}
+
+internal spec fn Receiver.has_heard(self, value: u8, heard_at: Int) -> Bool {
+  @control is some(channel) and channel.value == value and channel.heard_at.micros() == heard_at
+}
+
+internal spec fn Receiver.has_held(
+  self,
+  index: Int,
+  is_let_go: Bool,
+  is_held: Bool,
+  held: Int,
+) -> Bool {
+  @control is some(channel) and channel.hold.says(index, is_let_go, is_held, held)
+}

@@ -3,7 +3,7 @@
 must not panic
 
 import ./capture { rises }
-import ./hold { Command }
+import ./hold { Command, are_apart }
 import ./line { Slot, Span, slot_count }
 
 // Channels are numbered as in a fixture's manual, so channel 1 is the slot at its address.
@@ -56,6 +56,7 @@ pub fn Fixture.slots(self, address: Int) -> List<Slot> fails BadFixture {
     1 <= address <= slot_count and not result.is_empty() and rises(result)
   }
 
+  claim if succeeds and @control is some(control) { are_apart(control.commands) }
   claim if succeeds {
     every slot in result { @has_channel(slot - address + 1) }
   }
@@ -92,6 +93,7 @@ pub fn Fixture.slots(self, address: Int) -> List<Slot> fails BadFixture {
 type ChannelSet = [Bool; slot_count + 1]
 
 fn Fixture.used_channels(self) -> ChannelSet fails BadFixture {
+  claim if succeeds and @control is some(control) { are_apart(control.commands) }
   claim if succeeds {
     every channel in 1..=slot_count { result[channel] == @has_channel(channel) }
   }
@@ -121,6 +123,8 @@ fn mark(edit is_used: ChannelSet, channel: Channel) fails BadFixture {
 }
 
 fn check_commands(commands: [Command]) fails BadFixture {
+  claim if succeeds { are_apart(commands) }
+
   for index, command in commands {
     if command.low > command.high { fail :empty_command(index) }
     for earlier, other in commands[..index] {

@@ -50,3 +50,21 @@ pub fn Hold.observe(edit self, reading: Reading) -> Size? {
   @state = :spent(index)
   index
 }
+
+pub spec fn are_apart(commands: [Command]) -> Bool {
+  every i in 0..commands.size {
+    every j in 0..i {
+      commands[j].high < commands[i].low or commands[i].high < commands[j].low
+    }
+  }
+}
+
+// Whether the state says this of one command. held is in microseconds.
+pub spec fn Hold.says(self, index: Int, is_let_go: Bool, is_held: Bool, held: Int) -> Bool {
+  match @state {
+    :unknown => not is_let_go and not is_held
+    :holding(same, so_far) if same == index => is_let_go and is_held and so_far.micros() == held
+    :spent(same) if same == index => not is_let_go and is_held
+    else => is_let_go and not is_held
+  }
+}

@@ -2,7 +2,7 @@
 // users can't import it. Its limits are written out from the README, and not taken from the code.
 
 import ./desk { Timed }
-import ./dimmer { Fixture, Level, Receiver, Report }
+import ./dimmer { Command, Control, Fixture, Level, Receiver }
 
 // What has been on the line since the latest low pulse. bytes[0] is the type and bytes[n] is slot
 // n.
@@ -89,4 +89,102 @@ pub fn sound_frames_set_the_levels(
       and is_applied == completes_frame(events, last_slot)
       and if is_applied { shows(receiver, fixture, address, passing(events).bytes) }
   )
+}
+
+// What an onlooker with a clock knows about one command.
+spec data Onlooker {
+  is_let_go: Bool,  // A sound frame has had another value, since power-up and since it last fired.
+  // When the unbroken run of its value began. Times are microseconds from power-up.
+  held_since: Int,
+  is_held: Bool,
+  last_frame_at: Int,
+  is_due: Bool,  // The latest sound frame should fire it.
+}
+
+// The control byte arrived at heard_at, in a sound frame that was complete at now.
+spec fn Onlooker.after_frame(
+  self,
+  command: Command,
+  value: u8,
+  heard_at: Int,
+  now: Int,
+) -> Onlooker {
+  is_held = command.low <= value <= command.high
+  held_since = if @is_held and now - @last_frame_at <= 250_000 { @held_since } else { heard_at }
+  is_due = is_held and @is_let_go and heard_at - held_since >= command.hold.micros()
+  is_let_go = not is_held or (@is_let_go and not is_due)
+  Onlooker { is_let_go, held_since, is_held, last_frame_at: now, is_due }
+}
+
+// In any history of up to 30,000 years, a command fires exactly when its value has been on the wire
+// for the full time, with no signal loss, and it has been let go since power-up and since it last
+// fired.
+pub fn commands_fire_once_when_held(
+  fixture: Fixture,
+  given: Control,
+  index: Size,
+  address: Int,
+  events: [Timed],
+) -> ProofOnly<Bool> {
+  proved require fixture.control == given and index < given.commands.size
+  claim if succeeds { result }
+
+  var receiver = Receiver.new(fixture, address)
+  spec command = given.commands[index]
+  spec slot = address + given.channel - 1
+  spec var now = 0
+  spec var heard_at = 0
+  spec var last_heard_at = 0
+  spec var agrees = true
+  spec var onlooker = Onlooker {
+    is_let_go: false,
+    held_since: 0,
+    is_held: false,
+    last_frame_at: 0,
+    is_due: false,
+  }
+
+  for at, timed in events {
+    invariant keeps_up(receiver, passing(events[..at]))
+    invariant receiver.has_control(slot, given.commands)
+    invariant 0 <= onlooker.held_since <= last_heard_at <= onlooker.last_frame_at <= now
+    invariant if now < 1 << 60 {
+      agrees
+        and receiver.has_timed(now - onlooker.last_frame_at, onlooker.last_frame_at - last_heard_at)
+        and receiver.has_held(
+          index,
+          onlooker.is_let_go,
+          onlooker.is_held,
+          last_heard_at - onlooker.held_since,
+        )
+    }
+
+    invariant if receiver.is_in_frame() and passing(events[..at]).bytes.size > slot {
+      onlooker.last_frame_at <= heard_at <= now
+        and if now < 1 << 60 {
+          receiver.has_heard(passing(events[..at]).bytes[slot], heard_at - onlooker.last_frame_at)
+        }
+    }
+
+    report = receiver.receive(timed.event, timed.elapsed)
+    spec frame = passing(events[..at + 1])
+    spec now += timed.elapsed.micros()
+    spec heard_at = if timed.event is :byte(_) and frame.bytes.size == slot + 1 {
+      now
+    } else {
+      heard_at
+    }
+
+    spec is_applied = report.frame == :applied
+    spec onlooker = if is_applied {
+      onlooker.after_frame(command, frame.bytes[slot], heard_at, now)
+    } else {
+      onlooker
+    }
+
+    spec last_heard_at = if is_applied { heard_at } else { last_heard_at }
+    spec agrees = agrees and (report.command == index) == (is_applied and onlooker.is_due)
+  }
+
+  proof_only(if now < 1 << 60 { agrees })
 }
