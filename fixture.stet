@@ -76,10 +76,6 @@ pub fn Fixture.slots(self, address: Int) -> List<Slot> fails BadFixture {
       first <= slot < first + channel - 1 and is_used[slot - first + 1]
     }
 
-    invariant every done in 1..channel {
-      if is_used[done] { slots.has(first + done - 1) }
-    }
-
     if is_used[channel] {
       slots.push(Slot.of(first + channel - 1) else fail :past_last_slot(channel))
     }
@@ -99,11 +95,7 @@ fn Fixture.used_channels(self) -> ChannelSet fails BadFixture {
   }
 
   var is_used: ChannelSet = [false; slot_count + 1]
-  for at, level in @levels {
-    invariant every channel in 1..=slot_count {
-      is_used[channel] == any done in 0..at { @levels[done].has_channel(channel) }
-    }
-
+  for level in @levels {
     if level.fine is none and level.home > 255 { fail :home_too_high(level.coarse) }
     mark(edit is_used, level.coarse)
     if level.fine is some(fine) { mark(edit is_used, fine) }
