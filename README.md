@@ -80,3 +80,20 @@ frames.
 - Any other event changes no level and fires no command, except that levels go home when the signal
   is reported `:gone`. So a frame with a line error before the last channel changes nothing.
 - Levels start at home, and the signal is `:lost` and `:gone` at exactly the times given above.
+- A command fires exactly when the rule above says: never before its value has been on the wire for
+  the full time, and never again until it has been let go. This covers 30,000 years of running.
+
+The laws about whole histories are in proved.stet. They take the events as given, and cover every
+fixture that `Receiver.new` accepts.
+
+## What's only tested
+
+- Which fixtures `Receiver.new` accepts, and the reason that it gives for the others.
+- The reason that's given for a skipped frame, and `has_new_levels`.
+- That the timing limits expose an outage or a short circuit that the UART doesn't report, so that
+  bytes from two frames can't pass for one. tests/cable.tests tries each at every place in two frames.
+- That only the fixture's own channels are stored.
+
+The whole receiver is also compared with a plain model, on long runs of damaged frames. A negative
+`elapsed`, a channel outside 1 to 512, or an index past the last level is the caller's mistake. Those
+are checked at run time, and panic.

@@ -28,7 +28,7 @@ pub type Verdict = applied | skipped(Reason)
 
 // What one event led to.
 pub data Report {
-  frame: Verdict? = none,  // A frame gets one verdict, as soon as that's certain.
+  frame: Verdict? = none,  // Each frame gets one verdict, by the next break at the latest.
   signal: Signal? = none,  // The signal's new state, if it changed.
   command: Size? = none,   // The index of the command that fired, in the control channel's list.
 }
@@ -107,7 +107,7 @@ pub fn Receiver.receive(edit self, event: Event, elapsed: Span) -> Report {
   claim never allocates
   claim terminates
 
-  // Until a frame is applied, nothing changes but what the signal's going sends home.
+  // Until a frame is applied, nothing changes, except that levels go home when the signal is gone.
   claim if result.frame != :applied {
     result.command is none and every i, source in @sources {
       goes_home = result.signal == :gone and not source.level.stays_on_loss
@@ -115,6 +115,13 @@ pub fn Receiver.receive(edit self, event: Event, elapsed: Span) -> Report {
     }
   }
 
+  // The caller can always look a command up.
+  claim if result.command is some(index) {
+    @control is some(channel) and index < channel.hold.commands.size
+  }
+
+  // With the watchdog's own claim, these say exactly when the signal is lost and gone.
+  claim @watchdog.loss_delay == old @watchdog.loss_delay
   claim @watchdog.silence
     == if result.frame == :applied { 0s } else { old @watchdog.silence + elapsed }
   claim (@signal() == :waiting) == ((old self).signal() == :waiting and result.frame != :applied)
@@ -163,7 +170,8 @@ fn is_at_home(level: Level, signal: Signal) -> Bool {
   }
 }
 
-// The rest is for claims, and is never compiled.
+// The rest is never compiled. It lets the claims above and the laws in proved.stet describe a
+// receiver's private state. Times that are Ints are in microseconds.
 
 spec fn Source.is_placed(self, slots: [Int], address: Int) -> Bool {
   @coarse < slots.size

@@ -4,11 +4,10 @@
 import ./desk { Timed }
 import ./dimmer { Command, Control, Fixture, Level, Receiver }
 
-// What has been on the line since the latest low pulse. bytes[0] is the type and bytes[n] is slot
-// n.
+// What has been on the line since the latest low pulse.
 spec data Passing {
-  is_clean: Bool,  // The pulse was a break, there has been no error, and each byte was on time.
-  bytes: [u8],
+  is_clean: Bool,   // The pulse was a break, there has been no error, and each byte was on time.
+  bytes: [u8],      // Item 0 is the type, and item n is slot n.
   quiet: Duration,  // The time since the pulse or the latest byte.
 }
 
@@ -91,12 +90,11 @@ pub fn sound_frames_set_the_levels(
   )
 }
 
-// What an onlooker with a clock knows about one command.
+// What an onlooker with a clock knows about one command. Times are microseconds from power-up.
 spec data Onlooker {
   is_let_go: Bool,  // A sound frame has had another value, since power-up and since it last fired.
-  // When the unbroken run of its value began. Times are microseconds from power-up.
-  held_since: Int,
-  is_held: Bool,
+  is_held: Bool,    // The latest sound frame had its value.
+  held_since: Int,  // When that unbroken run began.
   last_frame_at: Int,
   is_due: Bool,  // The latest sound frame should fire it.
 }
@@ -132,7 +130,7 @@ pub fn commands_fire_once_when_held(
   var receiver = Receiver.new(fixture, address)
   spec command = given.commands[index]
   spec slot = address + given.channel - 1
-  spec var now = 0
+  spec var now = 0  // A Duration stops at 1 << 60, so the law does too.
   spec var heard_at = 0
   spec var last_heard_at = 0
   spec var agrees = true
