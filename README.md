@@ -69,7 +69,7 @@ the hold. It can't fire again, or at all after power-up, until a sound frame has
 its range.
 
 **Cost.** A receiver's memory is in proportion to its own channels, and is allocated by `new`. An
-event takes 2 to 4 ns on a desktop processor, as measured by bench/main.stet over an hour of full
+event takes 2 to 5 ns on a desktop processor, as measured by bench/main.stet over an hour of full
 frames.
 
 ## What's proved
