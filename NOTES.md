@@ -19,10 +19,10 @@ SPEC.md is silent on these. Each has the answer that the package gives today.
 5. It then fires only once, until I let go of it, even if the signal drops out or the fixture restarts.
 6. When the signal is lost, my light does what I configured, on time, and recovers with the signal.
 7. Nothing on the cable can crash the receiver or make it use more memory.
+8. Every valid fixture is accepted, and a refusal tells me something that's really wrong with it.
 
 ## Other rules
-- A fixture needs at least one channel, and may have only a control channel.
-- A one-byte level's `home` can't be over 255, and a command's range can't be empty.
+- A fixture may have only a control channel.
 - A command with a hold of 0s fires on the first sound frame in its range, once it has been let go.
 - Going straight from one command's range to another's lets go of the first, and starts the second.
 - A frame that just stops is reported at the next byte, pulse or error, and not on a tick.

@@ -36,7 +36,7 @@ Build it with `stet build demo/main.stet -o tmp/demo`.
 
 | Call | What it does |
 |-|-|
-| `Receiver.new(fixture, address)` | Fails with a `BadFixture` if the map doesn't fit in 512 slots, uses a channel twice, or has commands that overlap. |
+| `Receiver.new(fixture, address)` | Fails with a `BadFixture` if the address or a channel is outside the 512 slots, the map is empty or uses a channel twice, a one-byte level's `home` is over 255, or a command's range is empty or overlaps another. |
 | `receive(event, elapsed)` | Takes `:byte(value)`, `:low(length)`, `:error` or `:tick`, and the time since the previous call, which can't be negative. Send ticks while the line is quiet, or a lost signal goes unnoticed. |
 | `level(index)` | A level's value, by its place in the fixture's list: up to 255, or 65,535 with a fine channel. |
 | `signal()` | `:waiting`, `:present`, `:lost` or `:gone`. |
@@ -74,6 +74,8 @@ frames.
 
 ## What's proved
 
+- `Receiver.new` accepts every fixture that keeps the rules above, and no other. The reason that it
+  gives for a refusal is true, though a fixture may have other faults too.
 - No series of events can make `receive` panic, hang or allocate.
 - Whatever came before, a frame is applied exactly when it's sound. Every level then has the value of
   its own slots in the bytes since the latest break, so a two-byte level is never mixed.
@@ -88,7 +90,7 @@ fixture that `Receiver.new` accepts.
 
 ## What's only tested
 
-- Which fixtures `Receiver.new` accepts, and the reason that it gives for the others.
+- The wording of a `BadFixture`.
 - The reason that's given for a skipped frame, and `has_new_levels`.
 - That the timing limits expose an outage or a short circuit that the UART doesn't report, so that
   bytes from two frames can't pass for one. tests/cable.tests tries each at every place in two frames.

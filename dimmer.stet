@@ -53,6 +53,10 @@ pub type Receiver {
 
 // The address is the slot of the fixture's channel 1.
 pub fn Receiver.new(fixture: Fixture, address: Int) -> Receiver fails BadFixture {
+  // Every valid fixture is accepted, and a refusal names something that's really wrong.
+  claim succeeds == fixture.is_valid(address)
+  claim if fails fault { fixture.has_fault(address, fault) }
+
   claim if succeeds {
     result.signal() == :waiting
       and result.watchdog.loss_delay == fixture.loss_delay

@@ -52,6 +52,8 @@ BadFixture is Shown {
 
 // Checks the map, and returns the slots that it takes up at this address, in rising order.
 pub fn Fixture.slots(self, address: Int) -> List<Slot> fails BadFixture {
+  claim succeeds == @is_valid(address)
+  claim if fails fault { @has_fault(address, fault) }
   claim if succeeds {
     1 <= address <= slot_count and not result.is_empty() and rises(result)
   }
@@ -81,6 +83,8 @@ pub fn Fixture.slots(self, address: Int) -> List<Slot> fails BadFixture {
     }
   }
 
+  prove if @levels.size > 0 { @has_channel(@levels[0].coarse) }
+  prove if @control is some(control) { @has_channel(control.channel) }
   if slots.is_empty() { fail :no_channels }
   slots
 }
@@ -89,19 +93,27 @@ pub fn Fixture.slots(self, address: Int) -> List<Slot> fails BadFixture {
 type ChannelSet = [Bool; slot_count + 1]
 
 fn Fixture.used_channels(self) -> ChannelSet fails BadFixture {
-  claim if succeeds and @control is some(control) { are_apart(control.commands) }
+  claim succeeds == @is_consistent()
+  claim if fails fault { @has_flaw(fault) }
   claim if succeeds {
     every channel in 1..=slot_count { result[channel] == @has_channel(channel) }
   }
 
   var is_used: ChannelSet = [false; slot_count + 1]
-  for level in @levels {
+  for at, level in @levels {
+    invariant every channel in 1..=slot_count {
+      uses(@levels[..at], channel) == if is_used[channel] { 1 } else { 0 }
+    }
+
+    prove @uses(level.coarse) >= uses(@levels[..at + 1], level.coarse)
+    prove if level.fine is some(fine) { @uses(fine) >= uses(@levels[..at + 1], fine) }
     if level.fine is none and level.home > 255 { fail :home_too_high(level.coarse) }
     mark(edit is_used, level.coarse)
     if level.fine is some(fine) { mark(edit is_used, fine) }
   }
 
   if @control is some(control) {
+    prove @uses(control.channel) == if is_used[control.channel] { 2 } else { 1 }
     mark(edit is_used, control.channel)
     check_commands(control.commands)
   }
@@ -115,7 +127,8 @@ fn mark(edit is_used: ChannelSet, channel: Channel) fails BadFixture {
 }
 
 fn check_commands(commands: [Command]) fails BadFixture {
-  claim if succeeds { are_apart(commands) }
+  claim succeeds == are_usable(commands)
+  claim if fails fault { have_flaw(commands, fault) }
 
   for index, command in commands {
     if command.low > command.high { fail :empty_command(index) }
@@ -134,4 +147,64 @@ pub spec fn Fixture.has_channel(self, channel: Int) -> Bool {
 
 spec fn Level.has_channel(self, channel: Int) -> Bool {
   @coarse == channel or (@fine is some(fine) and fine == channel)
+}
+
+// The README's rules for a fixture. The 512 is written out, and not taken from the code.
+pub spec fn Fixture.is_valid(self, address: Int) -> Bool {
+  1 <= address <= 512
+    and (@levels.size > 0 or @control is not none)
+    and @is_consistent()
+    and every channel in 1..=512 {
+      if @has_channel(channel) { address + channel - 1 <= 512 }
+    }
+}
+
+// The rules that don't depend on the address.
+spec fn Fixture.is_consistent(self) -> Bool {
+  (every channel in 1..=512 { @uses(channel) <= 1 })
+    and (every level in @levels { level.fine is not none or level.home <= 255 })
+    and if @control is some(control) { are_usable(control.commands) }
+}
+
+spec fn are_usable(commands: [Command]) -> Bool {
+  are_apart(commands) and every command in commands { command.low <= command.high }
+}
+
+spec fn Fixture.uses(self, channel: Int) -> Int {
+  uses(@levels, channel)
+    + if @control is some(control) and control.channel == channel { 1 } else { 0 }
+}
+
+spec fn uses(levels: [Level], channel: Int) -> Int {
+  levels.count(level => level.coarse == channel)
+    + levels.count(level => level.fine is some(fine) and fine == channel)
+}
+
+// Whether this reason for a refusal is true.
+pub spec fn Fixture.has_fault(self, address: Int, fault: BadFixture) -> Bool {
+  match fault {
+    :no_channels => @levels.size == 0 and @control is none
+    :bad_address(given) => given == address and not (1 <= address <= 512)
+    :past_last_slot(channel) => @has_channel(channel) and address + channel - 1 > 512
+    else => @has_flaw(fault)
+  }
+}
+
+spec fn Fixture.has_flaw(self, fault: BadFixture) -> Bool {
+  match fault {
+    :channel_used_twice(channel) => @uses(channel) > 1
+    :home_too_high(channel) => any level in @levels {
+      level.coarse == channel and level.fine is none and level.home > 255
+    }
+    else => @control is some(control) and have_flaw(control.commands, fault)
+  }
+}
+
+spec fn have_flaw(commands: [Command], fault: BadFixture) -> Bool {
+  match fault {
+    :empty_command(at) => at < commands.size and commands[at].low > commands[at].high
+    :commands_overlap(a, b) => a < b < commands.size
+      and max(commands[a].low, commands[b].low) <= min(commands[a].high, commands[b].high)
+    else => false
+  }
 }

@@ -37,3 +37,25 @@ test "the control channel is part of the map, and each of its values has one mea
   overlapping: (u8, u8) = each((0, 10), (19, 30), (12, 13), (0, 255))
   expect with_control(2, [(10, 19), overlapping]).slots(1) fails :commands_overlap(0, 1)
 }
+
+test "each of the control channel's 256 values may be a command of its own" {
+  ranges = List.filled_by(256, i => (u8(i), u8(i)))
+  expect with_control(2, ranges).slots(1) == [1, 2]
+  expect with_control(2, ranges + [(77, 77)]).slots(1) fails :commands_overlap(77, 256)
+}
+
+test "a fixture may have only a control channel" {
+  expect Fixture { levels: [], control: Control { channel: 512, commands: [] } }.slots(1) == [512]
+}
+
+fn message(fault: BadFixture) -> Text { "{fault}" }
+
+test message {
+  :no_channels            => "the fixture has no channels"
+  :bad_address(0)         => "address 0 isn't between 1 and 512"
+  :past_last_slot(9)      => "at this address, channel 9 is past slot 512"
+  :channel_used_twice(9)  => "channel 9 is used twice"
+  :home_too_high(9)       => "channel 9 has one byte, so its home can't be over 255"
+  :empty_command(2)       => "command 2's lowest value is above its highest"
+  :commands_overlap(1, 2) => "commands 1 and 2 share a value"
+}
