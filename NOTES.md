@@ -20,6 +20,7 @@ SPEC.md is silent on these. Each has the answer that the package gives today.
 6. When the signal is lost, my light does what I configured, on time, and recovers with the signal.
 7. Nothing on the cable can crash the receiver or make it use more memory.
 8. Every valid fixture is accepted, and a refusal tells me something that's really wrong with it.
+9. Each frame gets one verdict, by the next break at the latest, and a skipped one says why.
 
 ## Other rules
 - A fixture may have only a control channel.

@@ -79,8 +79,11 @@ frames.
 - No series of events can make `receive` panic, hang or allocate.
 - Whatever came before, a frame is applied exactly when it's sound. Every level then has the value of
   its own slots in the bytes since the latest break, so a two-byte level is never mixed.
-- Any other event changes no level and fires no command, except that levels go home when the signal
-  is reported `:gone`. So a frame with a line error before the last channel changes nothing.
+- Each frame gets exactly one verdict, by the next break at the latest. A skipped frame is reported
+  by the first event that spoils it, with the right reason.
+- An event that doesn't apply a frame changes no level and fires no command, except that levels go
+  home when the signal is reported `:gone`. So a frame with a line error before the last channel
+  changes nothing.
 - Levels start at home, and the signal is `:lost` and `:gone` at exactly the times given above.
 - A command fires exactly when the rule above says: never before its value has been on the wire for
   the full time, and never again until it has been let go. This covers 30,000 years of running.
@@ -91,7 +94,7 @@ fixture that `Receiver.new` accepts.
 ## What's only tested
 
 - The wording of a `BadFixture`.
-- The reason that's given for a skipped frame, and `has_new_levels`.
+- `has_new_levels`.
 - That the timing limits expose an outage or a short circuit that the UART doesn't report, so that
   bytes from two frames can't pass for one. tests/cable.tests tries each at every place in two frames.
 - That only the fixture's own channels are stored.

@@ -2,7 +2,7 @@
 // users can't import it. Its limits are written out from the README, and not taken from the code.
 
 import ./desk { Timed }
-import ./dimmer { Command, Control, Fixture, Level, Receiver }
+import ./dimmer { Command, Control, Fixture, Level, Reason, Receiver, Verdict }
 
 // What has been on the line since the latest low pulse.
 spec data Passing {
@@ -29,6 +29,10 @@ spec fn passing(events: [Timed]) -> Passing {
 }
 
 spec fn Passing.is_sound(self) -> Bool { @is_clean and (@bytes.size == 0 or @bytes[0] == 0) }
+
+spec fn Passing.is_undecided(self, last_slot: Int) -> Bool {
+  @is_sound() and @bytes.size <= last_slot
+}
 
 // Whether the latest event is the fixture's last channel, in a sound frame.
 spec fn completes_frame(events: [Timed], last_slot: Int) -> Bool {
@@ -57,7 +61,7 @@ spec fn shows(receiver: Receiver, fixture: Fixture, address: Int, bytes: [u8]) -
 }
 
 spec fn keeps_up(receiver: Receiver, frame: Passing) -> Bool {
-  receiver.is_in_frame() == (frame.is_sound() and frame.bytes.size <= receiver.last_slot())
+  receiver.is_in_frame() == frame.is_undecided(receiver.last_slot())
     and receiver.is_following(frame.bytes, frame.quiet)
 }
 
@@ -87,6 +91,67 @@ pub fn sound_frames_set_the_levels(
     is_last_slot(fixture, address, last_slot)
       and is_applied == completes_frame(events, last_slot)
       and if is_applied { shows(receiver, fixture, address, passing(events).bytes) }
+  )
+}
+
+spec fn is_break(timed: Timed) -> Bool { timed.event is :low(length) and 200us <= length <= 1ms }
+
+// Why the latest event spoils a frame that was sound until then, if it does.
+spec fn spoiler(events: [Timed], last_slot: Int) -> Reason? {
+  last = events.last() else return none
+  if not passing(events[..events.size - 1]).is_undecided(last_slot) { return none }
+  frame = passing(events)
+  match last.event {
+    :tick => none
+    :error => some(:line_error)
+    :low(_) => if is_break(last) { some(:too_short) } else { some(:line_error) }
+    :byte(_) if not frame.is_clean => some(:mistimed)
+    :byte(value) => if frame.is_sound() { none } else { some(:other_type(value)) }
+  }
+}
+
+// Whatever came before, a frame is reported as skipped by the first event that spoils it, with the
+// right reason, and at no other time.
+pub fn skipped_frames_say_why(fixture: Fixture, address: Int, events: [Timed]) -> ProofOnly<Bool> {
+  claim if succeeds { result }
+
+  var receiver = Receiver.new(fixture, address), reason: Reason? = none
+  spec last_slot = receiver.last_slot()
+  for at, timed in events {
+    invariant receiver.last_slot() == last_slot and keeps_up(receiver, passing(events[..at]))
+    invariant reason == spoiler(events[..at], last_slot)
+
+    report = receiver.receive(timed.event, timed.elapsed)
+    reason = if report.frame is some(:skipped(why)) { why } else { none }
+  }
+
+  proof_only(is_last_slot(fixture, address, last_slot) and reason == spoiler(events, last_slot))
+}
+
+// No frame goes without a verdict, or gets two. There are never more verdicts than breaks, and when
+// a break starts a frame, there has been just one for each frame before it.
+pub fn each_frame_gets_one_verdict(
+  fixture: Fixture,
+  address: Int,
+  events: [Timed],
+) -> ProofOnly<Bool> {
+  claim if succeeds { result }
+
+  var receiver = Receiver.new(fixture, address)
+  spec var verdicts = 0
+  for at, timed in events {
+    invariant keeps_up(receiver, passing(events[..at]))
+    invariant events[..at].count(is_break) == verdicts + if receiver.is_in_frame() { 1 } else { 0 }
+    invariant if at > 0 and is_break(events[at - 1]) { receiver.is_in_frame() }
+
+    report = receiver.receive(timed.event, timed.elapsed)
+    spec verdicts += if report.frame is none { 0 } else { 1 }
+  }
+
+  spec breaks = events.count(is_break)
+  proof_only(
+    verdicts <= breaks
+      and if events.last() is some(last) and is_break(last) { verdicts == breaks - 1 }
   )
 }
 

@@ -1,6 +1,6 @@
 import dimmer { Event, Fixture, Level, Receiver, Report, Verdict }
 import ../desk
-import ./helpers { levels, play }
+import ./helpers { levels, play, quiet }
 
 // At address 2, intensity is slot 2, and pan is slots 5 (coarse) and 3 (fine).
 fn spot() -> Receiver {
@@ -47,6 +47,15 @@ test "a frame that ends between a fine byte and its coarse byte changes nothing"
   reports = play(edit receiver, desk.frame(second[..4]) + desk.frame([]))
   expect verdicts(reports) == [:skipped(:too_short)]
   expect levels(receiver) == [10, 0x12ff]
+}
+
+test "a frame that's cut off anywhere, even right after its break, gets one verdict" {
+  var receiver = spot()
+  events = desk.frame(first)
+  cut_off = events[..each(1..=6)]
+  expect verdicts(play(edit receiver, cut_off + quiet(1h))) == []
+  expect verdicts(play(edit receiver, events[..1])) == [:skipped(:too_short)]
+  expect verdicts(play(edit receiver, events[1..] + events[..1])) == [:applied]
 }
 
 test "a cable that's unplugged in one frame and back in the next doesn't join the two" {
