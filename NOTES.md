@@ -21,6 +21,7 @@ SPEC.md is silent on these. Each has the answer that the package gives today.
 7. Nothing on the cable can crash the receiver or make it use more memory.
 8. Every valid fixture is accepted, and a refusal tells me something that's really wrong with it.
 9. Each frame gets one verdict, by the next break at the latest, and a skipped one says why.
+10. Only my own channels are stored, and the other slots cost me no memory.
 
 ## Other rules
 - A fixture may have only a control channel.

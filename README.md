@@ -84,6 +84,8 @@ frames.
 - An event that doesn't apply a frame changes no level and fires no command, except that levels go
   home when the signal is reported `:gone`. So a frame with a line error before the last channel
   changes nothing.
+- Only the fixture's own channels are stored. The value of any other byte leaves no trace in the
+  receiver, apart from whether a type byte was 0.
 - Levels start at home, and the signal is `:lost` and `:gone` at exactly the times given above.
 - A command fires exactly when the rule above says: never before its value has been on the wire for
   the full time, and never again until it has been let go. This covers 30,000 years of running.
@@ -97,7 +99,8 @@ fixture that `Receiver.new` accepts.
 - `has_new_levels`.
 - That the timing limits expose an outage or a short circuit that the UART doesn't report, so that
   bytes from two frames can't pass for one. tests/cable.tests tries each at every place in two frames.
-- That only the fixture's own channels are stored.
+- That `new` sets no room aside for other slots. A receiver for one level takes under 512 bytes,
+  wherever its channels are, and each further level takes under 100.
 
 The whole receiver is also compared with a plain model, on long runs of damaged frames. A negative
 `elapsed`, a channel outside 1 to 512, or an index past the last level is the caller's mistake. Those

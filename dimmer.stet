@@ -193,6 +193,11 @@ internal spec fn Receiver.is_for(self, fixture: Fixture, address: Int) -> Bool {
     and every i, level in fixture.levels { @sources[i].level == level }
 }
 
+internal spec fn Receiver.only_watches(self, fixture: Fixture, address: Int) -> Bool {
+  (every slot in @capture.slots { fixture.has_channel(slot - address + 1) })
+    and if @control is some(channel) { fixture.has_channel(channel.slot - address + 1) }
+}
+
 internal spec fn Receiver.last_slot(self) -> Int { @line.last_slot }
 
 internal spec fn Receiver.is_in_frame(self) -> Bool { @line.is_in_frame() }

@@ -2,7 +2,7 @@
 // users can't import it. Its limits are written out from the README, and not taken from the code.
 
 import ./desk { Timed }
-import ./dimmer { Command, Control, Fixture, Level, Reason, Receiver, Verdict }
+import ./dimmer { Command, Control, Fixture, Level, Reason, Receiver, Span }
 
 // What has been on the line since the latest low pulse.
 spec data Passing {
@@ -153,6 +153,42 @@ pub fn each_frame_gets_one_verdict(
     verdicts <= breaks
       and if events.last() is some(last) and is_break(last) { verdicts == breaks - 1 }
   )
+}
+
+// Only the fixture's own channels are stored. Whatever came before, if the next byte isn't one of
+// them in a frame that's sound so far, its value leaves no trace in any field of the receiver. All
+// that's kept of a type byte is whether it was 0.
+pub fn other_bytes_leave_no_trace(
+  fixture: Fixture,
+  address: Int,
+  events: [Timed],
+  elapsed: Span,
+  value: u8,
+  other_value: u8,
+) -> ProofOnly<Bool> {
+  claim if succeeds { result }
+
+  var receiver = Receiver.new(fixture, address)
+  for at, timed in events {
+    invariant receiver.only_watches(fixture, address) and keeps_up(receiver, passing(events[..at]))
+
+    _ = receiver.receive(timed.event, timed.elapsed)
+  }
+
+  var twin = copy receiver
+  _ = receiver.receive(:byte(value), elapsed)
+  _ = twin.receive(:byte(other_value), elapsed)
+
+  spec frame = passing(events)
+  spec slot = frame.bytes.size
+  spec matters = frame.is_sound()
+    and if slot == 0 {
+      (value == 0) != (other_value == 0)
+    } else {
+      fixture.has_channel(slot - address + 1)
+    }
+
+  proof_only(matters or identical(receiver, twin))
 }
 
 // What an onlooker with a clock knows about one command. Times are microseconds from power-up.

@@ -1,0 +1,31 @@
+// proved.stet shows that no other fixture's byte is kept. These show that no room is set aside for
+// one either.
+
+import bytes
+
+import dimmer { Fixture, Level, Receiver }
+import ../desk
+import ./helpers { play }
+
+fn size_after_a_full_frame(levels: [Level], address: Int) -> Int {
+  var receiver = Receiver.new(Fixture { levels }, address)
+  _ = play(edit receiver, desk.frame(List.filled(512, u8(7))))
+  bytes.memory_size(receiver) else panic("a receiver can be measured")
+}
+
+test "a whole receiver for one level takes less memory than a frame would" {
+  expect size_after_a_full_frame([Level { coarse: 1, fine: 2 }], 1) < 512
+}
+
+test "the slots before a fixture, and the gaps in its map, take no memory" {
+  (fine, address) = each((2, 511), (512, 1), (400, 100))
+  expect size_after_a_full_frame([Level { coarse: 1, fine }], address)
+    == size_after_a_full_frame([Level { coarse: 1, fine: 2 }], 1)
+}
+
+test "each further level takes under 100 bytes" {
+  count = each(2, 8, 256)
+  levels = List.filled_by(count, i => Level { coarse: 2 * i + 1, fine: 2 * i + 2 })
+  growth = size_after_a_full_frame(levels, 1) - size_after_a_full_frame(levels[..1], 1)
+  expect growth < 100 * (count - 1)
+}
