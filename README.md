@@ -86,7 +86,10 @@ frames.
   changes nothing.
 - Only the fixture's own channels are stored. The value of any other byte leaves no trace in the
   receiver, apart from whether a type byte was 0.
-- Levels start at home, and the signal is `:lost` and `:gone` at exactly the times given above.
+- At every moment, `signal` and `level` give just what the latest sound frame and its age call for.
+  So levels start at home, the signal is `:lost` and `:gone` at exactly the times given above, and
+  the next sound frame brings it back. Time only passes when you call `receive`.
+- Each change of signal is reported, and no level changes unless `has_new_levels()` is true.
 - A command fires exactly when the rule above says: never before its value has been on the wire for
   the full time, and never again until it has been let go. This covers 30,000 years of running.
 
@@ -96,7 +99,6 @@ fixture that `Receiver.new` accepts.
 ## What's only tested
 
 - The wording of a `BadFixture`.
-- `has_new_levels`.
 - That the timing limits expose an outage or a short circuit that the UART doesn't report, so that
   bytes from two frames can't pass for one. tests/cable.tests tries each at every place in two frames.
 - That `new` sets no room aside for other slots. A receiver for one level takes under 512 bytes,

@@ -119,6 +119,11 @@ pub fn Receiver.receive(edit self, event: Event, elapsed: Span) -> Report {
     }
   }
 
+  // A caller that only reads the levels when it's told to never misses a change.
+  claim if not result.has_new_levels() {
+    every i in 0..@level_count() { @level(i) == (old self).level(i) }
+  }
+
   // The caller can always look a command up.
   claim if result.command is some(index) {
     @control is some(channel) and index < channel.hold.commands.size
@@ -189,6 +194,7 @@ spec fn Source.is_placed(self, slots: [Int], address: Int) -> Bool {
 
 internal spec fn Receiver.is_for(self, fixture: Fixture, address: Int) -> Bool {
   @address == address
+    and @watchdog.loss_delay == fixture.loss_delay
     and @sources.size == fixture.levels.size
     and every i, level in fixture.levels { @sources[i].level == level }
 }
@@ -207,6 +213,11 @@ internal spec fn Receiver.is_following(self, bytes: [u8], quiet: Duration) -> Bo
   if @line.is_in_frame() {
     @line.has_counted(bytes, quiet) and @capture.has_staged(bytes)
   }
+}
+
+// Whether the receiver still has the bytes of the latest sound frame, and knows its age.
+internal spec fn Receiver.has_kept(self, bytes: [u8], age: Duration) -> Bool {
+  @capture.shows(bytes) and @watchdog.silence == age
 }
 
 internal spec fn Receiver.has_control(self, slot: Int, commands: [Command]) -> Bool {

@@ -2,7 +2,7 @@
 // users can't import it. Its limits are written out from the README, and not taken from the code.
 
 import ./desk { Timed }
-import ./dimmer { Command, Control, Fixture, Level, Reason, Receiver, Span }
+import ./dimmer { Command, Control, Fixture, Level, Reason, Receiver, Signal, Span }
 
 // What has been on the line since the latest low pulse.
 spec data Passing {
@@ -91,6 +91,61 @@ pub fn sound_frames_set_the_levels(
     is_last_slot(fixture, address, last_slot)
       and is_applied == completes_frame(events, last_slot)
       and if is_applied { shows(receiver, fixture, address, passing(events).bytes) }
+  )
+}
+
+// The latest sound frame, and the time since it reached the fixture's last channel.
+spec data Look { bytes: [u8], age: Duration }
+
+spec fn latest_look(events: [Timed], last_slot: Int) -> Look? {
+  last = events.last() else return none
+  if completes_frame(events, last_slot) { return Look { bytes: passing(events).bytes, age: 0s } }
+  before = latest_look(events[..events.size - 1], last_slot) else return none
+  Look { ..before, age: before.age + last.elapsed }
+}
+
+spec fn due_signal(latest: Look?, fixture: Fixture) -> Signal {
+  look = latest else return :waiting
+  if look.age <= 250ms { return :present }
+  if look.age - 250ms <= fixture.loss_delay { :lost } else { :gone }
+}
+
+spec fn due_level(latest: Look?, fixture: Fixture, address: Int, level: Level) -> Int {
+  look = latest else return Int(level.home)
+  if due_signal(latest, fixture) == :gone and not level.stays_on_loss { return Int(level.home) }
+  level_in(look.bytes, address, level)
+}
+
+// At every moment, what a caller reads from `signal` and `level` follows from the latest sound
+// frame and its age, and from nothing else.
+pub fn the_light_follows_the_latest_sound_frame(
+  fixture: Fixture,
+  address: Int,
+  events: [Timed],
+) -> ProofOnly<Bool> {
+  claim if succeeds { result }
+
+  var receiver = Receiver.new(fixture, address)
+  spec last_slot = receiver.last_slot()
+  for at, timed in events {
+    invariant receiver.is_for(fixture, address) and receiver.last_slot() == last_slot
+    invariant keeps_up(receiver, passing(events[..at]))
+    invariant (receiver.signal() == :waiting) == (latest_look(events[..at], last_slot) is none)
+    invariant if latest_look(events[..at], last_slot) is some(look) {
+      receiver.has_kept(look.bytes, look.age)
+    }
+
+    _ = receiver.receive(timed.event, timed.elapsed)
+  }
+
+  spec latest = latest_look(events, last_slot)
+  proof_only(
+    is_last_slot(fixture, address, last_slot)
+      and receiver.signal() == due_signal(latest, fixture)
+      and every i,
+    level in fixture.levels {
+      receiver.level(i) == due_level(latest, fixture, address, level)
+    },
   )
 }
 
