@@ -7,6 +7,9 @@ SPEC.md is silent on these. Each has the answer that the package gives today.
   as soon as that channel arrives.
 - **Does a spoiled frame restart a command's hold?** No, since such a frame "changes nothing". The
   hold does restart if sound frames stay away long enough for the signal to count as lost.
+  So a reset can fire though spoiled frames had another value on the control channel, even one that
+  arrived intact before the error. Restarting the hold would be stricter, but on a noisy line a
+  reset might then never fire.
 - **May a command fire if its value is already there at power-up?** No, it has to be let go first.
   Otherwise a reset that restarts the firmware would fire again and again.
 
@@ -15,7 +18,8 @@ SPEC.md is silent on these. Each has the answer that the package gives today.
 2. A frame with a line error before my last channel changes nothing. Nor does one that ends early,
    or one of another type.
 3. A sound frame always sets my levels, from my own channels and nobody else's.
-4. A reset, or any other command, fires only after its value has been held for the full time.
+4. A reset, or any other command, fires only after its value has been held for the full time,
+   going by the sound frames.
 5. It then fires only once, until I let go of it, even if the signal drops out or the fixture restarts.
 6. When the signal is lost, my light does what I configured, on time, and recovers with the signal.
 7. Nothing on the cable can crash the receiver or make it use more memory.

@@ -90,11 +90,21 @@ frames.
   So levels start at home, the signal is `:lost` and `:gone` at exactly the times given above, and
   the next sound frame brings it back. Time only passes when you call `receive`.
 - Each change of signal is reported, and no level changes unless `has_new_levels()` is true.
-- A command fires exactly when the rule above says: never before its value has been on the wire for
-  the full time, and never again until it has been let go. This covers 30,000 years of running.
+- A command fires exactly when the rule above says: never before its value has been in every sound
+  frame for the full time, and never again until it has been let go.
 
-The laws about whole histories are in proved.stet. They take the events as given, and cover every
-fixture that `Receiver.new` accepts.
+The laws about whole histories are in proved.stet, and cover every fixture that `Receiver.new`
+accepts.
+
+## Where the proofs stop
+
+- **A hold is judged by sound frames alone.** Nothing is proved about what was on the wire between
+  them, which can be 250 ms apart. Say that a frame comes every 25 ms, and every eighth is sound and
+  has the reset value. The reset fires, even if the other seven had 0 on the control channel before
+  a line error spoiled them.
+- The law about when commands fire covers 30,000 years of running.
+- The laws take the events and their times as given. A flipped bit that the UART doesn't report is
+  applied.
 
 ## What's only tested
 

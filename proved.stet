@@ -270,9 +270,9 @@ spec fn Onlooker.after_frame(
   Onlooker { is_let_go, held_since, is_held, last_frame_at: now, is_due }
 }
 
-// In any history of up to 30,000 years, a command fires exactly when its value has been on the wire
-// for the full time, with no signal loss, and it has been let go since power-up and since it last
-// fired.
+// In any history of up to 30,000 years, a command fires exactly when its value has been in every
+// sound frame for the full time, with no signal loss, and it has been let go since power-up and
+// since it last fired. What a spoiled frame carried counts for nothing, either way.
 pub fn commands_fire_once_when_held(
   fixture: Fixture,
   given: Control,

@@ -99,6 +99,26 @@ test "a spoiled frame neither fires, lets go of nor repeats a command" {
   expect send(edit receiver, 200, 100) == []
 }
 
+// NOTES.md has this as an open question.
+test "a hold goes by the sound frames, whatever the spoiled ones between them carried" {
+  control = Control { channel: 1, commands: [Command { low: 200, high: 209, hold: 3s }] }
+  var receiver = Receiver.new(Fixture { levels: [Level { coarse: 2, fine: 3 }], control }, 1)
+  _ = fired(edit receiver, desk.frame([0, 0, 0]))
+
+  // A frame comes every 25 ms. All but the first of each round have 0, and an error at channel 3.
+  rest = quiet(25ms - 585us)
+  var spoiled = desk.frame([0, 0, 0]) + rest
+  spoiled[4].event = :error
+
+  // With 11 frames in a round, the signal is lost between the sound ones.
+  (frames, firing_round) = each((8, some(15)), (10, some(12)), (11, none))
+  var round = desk.frame([200, 0, 0]) + rest
+  for _ in 1..frames { round.extend(spoiled) }
+  for at in 0..40 {
+    expect fired(edit receiver, round) == if at == firing_round { [reset] } else { [] }
+  }
+}
+
 test "a slow last frame doesn't make a reset early" {
   var receiver = powered_up(512), slots = List.filled(512, u8(0))
   _ = fired(edit receiver, desk.frame(slots))
