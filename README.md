@@ -91,7 +91,8 @@ frames.
   the next sound frame brings it back. Time only passes when you call `receive`.
 - Each change of signal is reported, and no level changes unless `has_new_levels()` is true.
 - A command fires exactly when the rule above says: never before its value has been in every sound
-  frame for the full time, and never again until it has been let go.
+  frame for the full time, and never again until it has been let go, even across signal loss or a
+  restart. Only the commands in the fixture's list ever fire.
 
 The laws about whole histories are in proved.stet, and cover every fixture that `Receiver.new`
 accepts.

@@ -228,6 +228,10 @@ internal spec fn Receiver.has_control(self, slot: Int, commands: [Command]) -> B
     and hold.are_apart(commands)
 }
 
+internal spec fn Receiver.command_count(self) -> Int {
+  if @control is some(channel) { channel.hold.commands.size } else { 0 }
+}
+
 internal spec fn Receiver.has_timed(self, silence: Int, lead: Int) -> Bool {
   @watchdog.silence.micros() == silence
     and @control is some(channel)

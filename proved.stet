@@ -255,6 +255,10 @@ spec data Onlooker {
   is_due: Bool,  // The latest sound frame should fire it.
 }
 
+spec fn at_power_up() -> Onlooker {
+  Onlooker { is_let_go: false, held_since: 0, is_held: false, last_frame_at: 0, is_due: false }
+}
+
 // The control byte arrived at heard_at, in a sound frame that was complete at now.
 spec fn Onlooker.after_frame(
   self,
@@ -290,13 +294,7 @@ pub fn commands_fire_once_when_held(
   spec var heard_at = 0
   spec var last_heard_at = 0
   spec var agrees = true
-  spec var onlooker = Onlooker {
-    is_let_go: false,
-    held_since: 0,
-    is_held: false,
-    last_frame_at: 0,
-    is_due: false,
-  }
+  spec var onlooker = at_power_up()
 
   for at, timed in events {
     invariant keeps_up(receiver, passing(events[..at]))
@@ -341,4 +339,80 @@ pub fn commands_fire_once_when_held(
   }
 
   proof_only(if now < 1 << 60 { agrees })
+}
+
+// The law above has the receiver agree with the onlooker. The next two show that the onlooker's
+// rule does no harm, and speak only of the sound frames that were seen.
+pub spec data Seen { value: u8, heard_at: Int, complete_at: Int }
+
+spec fn Seen.is_for(self, command: Command) -> Bool { command.low <= @value <= command.high }
+
+spec fn watch(frames: [Seen], command: Command) -> Onlooker {
+  last = frames.last() else return at_power_up()
+  before = watch(frames[..frames.size - 1], command)
+  before.after_frame(command, last.value, last.heard_at, last.complete_at)
+}
+
+// Whether every frame from this one on had the command's value, and came without a loss of signal.
+spec fn is_steady(frames: [Seen], from: Int, command: Command) -> Bool {
+  0 <= from < frames.size
+    and (every i in from..frames.size { frames[i].is_for(command) })
+    and every i in from + 1..frames.size {
+      frames[i].complete_at - frames[i - 1].complete_at <= 250_000
+    }
+}
+
+// Neither a fader that brushes past a reset nor a pulled cable can fire it.
+pub proof fn no_command_is_early(frames: [Seen], command: Command) {
+  claim if watch(frames, command).is_due {
+    any from in 0..frames.size {
+      is_steady(frames, from, command)
+        and frames[frames.size - 1].heard_at - frames[from].heard_at >= command.hold.micros()
+    }
+  }
+
+  hold_has_a_start(frames, command)
+}
+
+proof fn hold_has_a_start(frames: [Seen], command: Command) {
+  claim if watch(frames, command).is_held {
+    any from in 0..frames.size {
+      is_steady(frames, from, command)
+        and frames[from].heard_at == watch(frames, command).held_since
+    }
+  }
+
+  if frames.size > 0 { hold_has_a_start(frames[..frames.size - 1], command) }
+}
+
+// A fader that's left on reset can't fire it again, however long it's there, and whatever happens
+// to the signal. The first `since` frames end with a reset, or are none if the firmware restarted.
+pub proof fn no_command_repeats(frames: [Seen], since: Int, command: Command) {
+  require 0 <= since < frames.size
+  require since == 0 or watch(frames[..since], command).is_due
+  require every i in since..frames.size { frames[i].is_for(command) }
+  claim not watch(frames, command).is_due and not watch(frames, command).is_let_go
+
+  if since < frames.size - 1 {
+    no_command_repeats(frames[..frames.size - 1], since, command)
+  }
+}
+
+// Only the fixture's own commands fire, so a fixture with no control channel never gets one.
+pub fn only_listed_commands_fire(
+  fixture: Fixture,
+  address: Int,
+  events: [Timed],
+) -> ProofOnly<Bool> {
+  claim if succeeds { result }
+
+  var receiver = Receiver.new(fixture, address), fired: Size? = none
+  spec count = if fixture.control is some(control) { control.commands.size } else { 0 }
+  for timed in events {
+    invariant receiver.command_count() == count and if fired is some(index) { index < count }
+
+    fired = receiver.receive(timed.event, timed.elapsed).command
+  }
+
+  proof_only(if fired is some(index) { index < count })
 }
