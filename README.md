@@ -79,6 +79,8 @@ frames.
 - No series of events can make `receive` panic, hang or allocate.
 - Whatever came before, a frame is applied exactly when it's sound. Every level then has the value of
   its own slots in the bytes since the latest break, so a two-byte level is never mixed.
+- If a desk keeps to the limits, no outage can mix two of its frames or shift a slot, even if the
+  UART reports nothing. Any of its bytes and breaks may go missing.
 - Each frame gets exactly one verdict, by the next break at the latest. A skipped frame is reported
   by the first event that spoils it, with the right reason.
 - An event that doesn't apply a frame changes no level and fires no command, except that levels go
@@ -106,12 +108,15 @@ accepts.
 - The law about when commands fire covers 30,000 years of running.
 - The laws take the events and their times as given. A flipped bit that the UART doesn't report is
   applied.
+- The law about outages is for a cable with no other fault. A short circuit as long as a break, then
+  an outage, and then a 0 at the right time look just like the start of a frame. The levels would
+  come from the wrong slots.
 
 ## What's only tested
 
 - The wording of a `BadFixture`.
-- That the timing limits expose an outage or a short circuit that the UART doesn't report, so that
-  bytes from two frames can't pass for one. tests/cable.tests tries each at every place in two frames.
+- That the timing limits expose a short circuit that the UART doesn't report, even one as long as a
+  break. tests/cable.tests tries one at every 10 us of two frames.
 - That `new` sets no room aside for other slots. A receiver for one level takes under 512 bytes,
   wherever its channels are, and each further level takes under 100.
 

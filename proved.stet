@@ -94,6 +94,64 @@ pub fn sound_frames_set_the_levels(
   )
 }
 
+// Whether a desk could send this: frames of any type and length, which all keep to the limits.
+spec fn is_well_timed(sent: [Timed]) -> Bool {
+  last = sent.last() else return true
+  is_well_timed(sent[..sent.size - 1])
+    and passing(sent).is_clean
+    and if last.event is :low(length) { last.elapsed >= length }
+}
+
+// Whether each event either got through, or went missing so that only its time was seen to pass.
+spec fn is_heard_with_gaps(heard: [Timed], sent: [Timed]) -> Bool {
+  heard.size == sent.size and every i in 0..sent.size {
+    heard[i].elapsed == sent[i].elapsed
+      and (heard[i].event == sent[i].event or heard[i].event == :tick)
+  }
+}
+
+// The law above mixes no frames as the receiver heard them. This one says the same of the frames
+// that the desk sent: whichever bytes and breaks go missing, with no error from the UART, what's
+// heard as a sound frame is just the frame that's being sent, with each byte in its own slot.
+pub proof fn outages_mix_no_frames(sent: [Timed], heard: [Timed], last_slot: Int) {
+  require is_well_timed(sent) and is_heard_with_gaps(heard, sent)
+  claim if completes_frame(heard, last_slot) { passing(heard).bytes == passing(sent).bytes }
+
+  a_gap_makes_the_next_byte_late(sent, heard)
+}
+
+// That law would be empty if nothing were well timed.
+pub proof fn a_plain_frame_is_well_timed(sent: [Timed], value: u8) {
+  require sent.size == 3
+  require sent[0] == Timed { event: :low(300us), elapsed: 300us }
+  require sent[1] == Timed { event: :byte(0), elapsed: 135us }
+  require sent[2] == Timed { event: :byte(value), elapsed: 50us }
+  claim is_well_timed(sent) and completes_frame(sent, 1)
+
+  prove is_well_timed(sent[..1])
+    and passing(sent[..1]).bytes.size == 0
+    and passing(sent[..1]).quiet == 0s
+  prove is_well_timed(sent[..2])
+    and passing(sent[..2]).bytes == [0]
+    and passing(sent[..2]).quiet == 0s
+}
+
+proof fn a_gap_makes_the_next_byte_late(sent: [Timed], heard: [Timed]) {
+  require is_well_timed(sent) and is_heard_with_gaps(heard, sent)
+
+  // The least time that a missed byte or break takes.
+  spec gap = if passing(heard).bytes.size == 0 { 120us } else { 40us }
+  claim passing(sent).quiet >= 0s and passing(heard).quiet >= 0s
+  claim if passing(heard).is_clean {
+    (passing(heard).bytes == passing(sent).bytes and passing(heard).quiet == passing(sent).quiet)
+      or passing(heard).quiet >= passing(sent).quiet + gap
+  }
+
+  if sent.size > 0 {
+    a_gap_makes_the_next_byte_late(sent[..sent.size - 1], heard[..heard.size - 1])
+  }
+}
+
 // The latest sound frame, and the time since it reached the fixture's last channel.
 spec data Look { bytes: [u8], age: Duration }
 
