@@ -73,7 +73,10 @@ pub fn Fixture.slots(self, address: Int) -> List<Slot> fails BadFixture {
   is_used = @used_channels()
   var slots = List<Slot>()
   for channel in 1..slot_count + 1 {
+    // Each new slot is above those so far, which keeps the list in order.
     invariant rises(slots)
+
+    // The slots so far belong to used channels below this one.
     invariant every slot in slots {
       first <= slot < first + channel - 1 and is_used[slot - first + 1]
     }
@@ -84,7 +87,6 @@ pub fn Fixture.slots(self, address: Int) -> List<Slot> fails BadFixture {
   }
 
   prove if @levels.size > 0 { @has_channel(@levels[0].coarse) }
-  prove if @control is some(control) { @has_channel(control.channel) }
   if slots.is_empty() { fail :no_channels }
   slots
 }

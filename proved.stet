@@ -127,13 +127,6 @@ pub proof fn a_plain_frame_is_well_timed(sent: [Timed], value: u8) {
   require sent[1] == Timed { event: :byte(0), elapsed: 135us }
   require sent[2] == Timed { event: :byte(value), elapsed: 50us }
   claim is_well_timed(sent) and completes_frame(sent, 1)
-
-  prove is_well_timed(sent[..1])
-    and passing(sent[..1]).bytes.size == 0
-    and passing(sent[..1]).quiet == 0s
-  prove is_well_timed(sent[..2])
-    and passing(sent[..2]).bytes == [0]
-    and passing(sent[..2]).quiet == 0s
 }
 
 proof fn a_gap_makes_the_next_byte_late(sent: [Timed], heard: [Timed]) {
