@@ -76,7 +76,8 @@ frames.
 
 - `Receiver.new` accepts every fixture that keeps the rules above, and no other. The reason that it
   gives for a refusal is true, though a fixture may have other faults too.
-- No series of events can make `receive` panic, hang or allocate.
+- No series of events can make `receive` panic or hang. The compiler also checks that it never
+  allocates, in a native build of this package.
 - Whatever came before, a frame is applied exactly when it's sound. Every level then has the value of
   its own slots in the bytes since the latest break, so a two-byte level is never mixed.
 - If a desk keeps to the limits, no outage can mix two of its frames or shift a slot, even if the
@@ -120,6 +121,9 @@ accepts.
 - That `new` sets no room aside for other slots. A receiver for one level takes under 512 bytes,
   wherever its channels are, and each further level takes under 100.
 
-The whole receiver is also compared with a plain model, on long runs of damaged frames. A negative
-`elapsed`, a channel outside 1 to 512, or an index past the last level is the caller's mistake. Those
-are checked at run time, and panic.
+The whole receiver is also compared with a plain model, on long runs of damaged frames.
+
+## What's checked at run time
+
+A negative `elapsed`, `hold` or `loss_delay`, a channel outside 1 to 512, or an index past the last
+level is the caller's mistake, and panics.
