@@ -95,11 +95,13 @@ pub fn sound_frames_set_the_levels(
 }
 
 // Whether a desk could send this: frames of any type and length, which all keep to the limits.
+// Ticks may come anywhere.
 spec fn is_well_timed(sent: [Timed]) -> Bool {
   last = sent.last() else return true
-  is_well_timed(sent[..sent.size - 1])
-    and passing(sent).is_clean
-    and if last.event is :low(length) { last.elapsed >= length }
+  before = sent[..sent.size - 1]
+  is_well_timed(before)
+    and (last.event == :tick or passing(sent).is_clean)
+    and if last.event is :low(length) { passing(before).quiet + last.elapsed >= length }
 }
 
 // Whether each event either got through, or went missing so that only its time was seen to pass.
