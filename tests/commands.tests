@@ -99,6 +99,14 @@ test "a spoiled frame neither fires, lets go of nor repeats a command" {
   expect send(edit receiver, 200, 100) == []
 }
 
+test "a reset that's let go in a short frame has to be held for the full time again" {
+  var receiver = ready()
+  _ = send(edit receiver, 200, 30)
+  expect fired(edit receiver, desk.frame([each(0, 199, 210)])) == []
+  expect send(edit receiver, 200, 30) == []
+  expect send(edit receiver, 200, 1) == [reset]
+}
+
 // NOTES.md has this as an open question.
 test "a hold goes by the sound frames, whatever the spoiled ones between them carried" {
   control = Control { channel: 1, commands: [Command { low: 200, high: 209, hold: 3s }] }
