@@ -64,7 +64,7 @@ pub spec fn Hold.says(self, index: Int, is_let_go: Bool, is_held: Bool, held: In
   match @state {
     :unknown => not is_let_go and not is_held
     :holding(same, so_far) if same == index => is_let_go and is_held and so_far.micros() == held
-    :spent(same) if same == index => not is_let_go and is_held
+    :spent(same) if same == index => not is_let_go
     else => is_let_go and not is_held
   }
 }

@@ -312,24 +312,32 @@ spec fn at_power_up() -> Onlooker {
   Onlooker { is_let_go: false, held_since: 0, is_held: false, last_frame_at: 0, is_due: false }
 }
 
-// The control byte arrived at heard_at, in a sound frame that was complete at now.
+spec fn are_all_for(values: [u8], command: Command) -> Bool {
+  every value in values { command.low <= value <= command.high }
+}
+
+// The control byte arrived at heard_at, in a sound frame that was complete at now. short_values has
+// the control bytes of the short frames since the sound frame before it.
 spec fn Onlooker.after_frame(
   self,
   command: Command,
+  short_values: [u8],
   value: u8,
   heard_at: Int,
   now: Int,
 ) -> Onlooker {
   is_held = command.low <= value <= command.high
-  held_since = if @is_held and now - @last_frame_at <= 250_000 { @held_since } else { heard_at }
+  is_unbroken = @is_held and are_all_for(short_values, command) and now - @last_frame_at <= 250_000
+  held_since = if is_unbroken { @held_since } else { heard_at }
   is_due = is_held and @is_let_go and heard_at - held_since >= command.hold.micros()
   is_let_go = not is_held or (@is_let_go and not is_due)
   Onlooker { is_let_go, held_since, is_held, last_frame_at: now, is_due }
 }
 
 // In any history of up to 30,000 years, a command fires exactly when its value has been in every
-// sound frame for the full time, with no signal loss, and it has been let go since power-up and
-// since it last fired. What a spoiled frame carried counts for nothing, either way.
+// sound frame for the full time, with no signal loss and no other value in a short frame, and it
+// has been let go since power-up and since it last fired. What any other skipped frame carried
+// counts for nothing, either way.
 pub fn commands_fire_once_when_held(
   fixture: Fixture,
   given: Control,
@@ -341,17 +349,19 @@ pub fn commands_fire_once_when_held(
   claim if succeeds { result }
 
   var receiver = Receiver.new(fixture, address)
+  spec last_slot = receiver.last_slot()
   spec command = given.commands[index]
   spec slot = address + given.channel - 1
   spec var now = 0  // A Duration stops at 1 << 60, so the law does too.
   spec var heard_at = 0
   spec var last_heard_at = 0
+  spec var short_values: [u8] = []
   spec var agrees = true
   spec var onlooker = at_power_up()
 
   for at, timed in events {
     invariant keeps_up(receiver, passing(events[..at]))
-    invariant receiver.has_control(slot, given.commands)
+    invariant receiver.has_control(slot, given.commands) and receiver.last_slot() == last_slot
     invariant 0 <= onlooker.held_since <= last_heard_at <= onlooker.last_frame_at <= now
     invariant if now < 1 << 60 {
       agrees
@@ -359,7 +369,7 @@ pub fn commands_fire_once_when_held(
         and receiver.has_held(
           index,
           onlooker.is_let_go,
-          onlooker.is_held,
+          onlooker.is_held and are_all_for(short_values, command),
           last_heard_at - onlooker.held_since,
         )
     }
@@ -382,34 +392,46 @@ pub fn commands_fire_once_when_held(
 
     spec is_applied = report.frame == :applied
     spec onlooker = if is_applied {
-      onlooker.after_frame(command, frame.bytes[slot], heard_at, now)
+      onlooker.after_frame(command, short_values, frame.bytes[slot], heard_at, now)
     } else {
       onlooker
+    }
+
+    spec before = passing(events[..at])
+    spec short_values = if is_applied {
+      []
+    } else if is_break(timed) and before.is_undecided(last_slot) and before.bytes.size > slot {
+      short_values + [before.bytes[slot]]
+    } else {
+      short_values
     }
 
     spec last_heard_at = if is_applied { heard_at } else { last_heard_at }
     spec agrees = agrees and (report.command == index) == (is_applied and onlooker.is_due)
   }
 
-  proof_only(if now < 1 << 60 { agrees })
+  proof_only(is_last_slot(fixture, address, last_slot) and if now < 1 << 60 { agrees })
 }
 
 // The law above has the receiver agree with the onlooker. The next two show that the onlooker's
-// rule does no harm, and speak only of the sound frames that were seen.
-pub spec data Seen { value: u8, heard_at: Int, complete_at: Int }
+// rule does no harm, and speak only of what was seen: each sound frame, and the short ones that
+// led up to it.
+pub spec data Seen { short_values: [u8], value: u8, heard_at: Int, complete_at: Int }
 
 spec fn Seen.is_for(self, command: Command) -> Bool { command.low <= @value <= command.high }
 
 spec fn watch(frames: [Seen], command: Command) -> Onlooker {
   last = frames.last() else return at_power_up()
   before = watch(frames[..frames.size - 1], command)
-  before.after_frame(command, last.value, last.heard_at, last.complete_at)
+  before.after_frame(command, last.short_values, last.value, last.heard_at, last.complete_at)
 }
 
-// Whether every frame from this one on had the command's value, and came without a loss of signal.
+// Whether every sound or short frame from this one on had the command's value, with no loss of
+// signal.
 spec fn is_steady(frames: [Seen], from: Int, command: Command) -> Bool {
   0 <= from < frames.size
     and (every i in from..frames.size { frames[i].is_for(command) })
+    and (every i in from + 1..frames.size { are_all_for(frames[i].short_values, command) })
     and every i in from + 1..frames.size {
       frames[i].complete_at - frames[i - 1].complete_at <= 250_000
     }

@@ -9,7 +9,7 @@ import ./helpers { levels }
 
 data Heard { event: Event, at: Duration }
 
-// A sound frame: its level bytes, and when each arrived.
+// A sound or short frame: its level bytes, and when each arrived.
 data Frame { bytes: List<u8>, times: List<Duration> }
 
 fn Frame.end(self) -> Duration { @times[@times.size - 1] }
@@ -20,15 +20,26 @@ type Model {
   now: Duration = 0s,
   since_low: List<Heard> = [],
   frames: List<Frame> = [],
+  // Each comes with the number of sound frames before it.
+  short_frames: List<(Size, Frame)> = [],
 }
 
 // Returns whether a frame was applied.
 fn Model.receive(edit self, timed: Timed) -> Bool {
   @now += timed.elapsed
   if timed.event == :tick { return false }
-  if timed.event is :low(_) { @since_low.clear() }
+  if timed.event is :low(length) {
+    is_cut_short = 200us <= length <= 1ms and @since_low.size < @last_slot() + 2
+    if is_cut_short and clean_frame(@since_low) is some(short) {
+      @short_frames.push((@frames.size, short))
+    }
+
+    @since_low.clear()
+  }
+
   @since_low.push(Heard { event: timed.event, at: @now })
-  frame = sound_frame(@since_low, @last_slot()) else return false
+  if @since_low.size != @last_slot() + 2 { return false }
+  frame = clean_frame(@since_low) else return false
   @frames.push(frame)
   true
 }
@@ -39,8 +50,8 @@ fn Model.last_slot(self) -> Int {
   @address + last - 1
 }
 
-fn sound_frame(heard: [Heard], last_slot: Int) -> Frame? {
-  if heard.size != last_slot + 2 { return none }
+fn clean_frame(heard: [Heard]) -> Frame? {
+  if heard.size < 2 { return none }
   :low(length) = heard[0].event else return none
   if length < 200us or length > 1ms { return none }
   if heard[1].event != :byte(0) or not (120us <= heard[1].at - heard[0].at <= 150us) { return none }
@@ -85,18 +96,27 @@ fn Model.command(self) -> Size? {
   for index, command in control.commands {
     let_go = @frames.find_last_where(frame => not (command.low <= frame.bytes[at] <= command.high))
       else continue
-    run = @frames[let_go + 1..]
-    completes = List.filled_by(run.size, i => is_held(run[..i + 1], at, command.hold))
-    if completes.find(true) is some(first) and first == run.size - 1 { return index }
+    from = let_go + 1
+    completes = List.filled_by(@frames.size - from, i => @is_held(from, from + i, at, command))
+    if completes.find(true) is some(first) and first == completes.size - 1 { return index }
   }
 
   none
 }
 
-fn is_held(run: [Frame], at: Int, hold: Duration) -> Bool {
-  var start = run.size - 1
-  while start > 0 and run[start].end() - run[start - 1].end() <= 250ms { start -= 1 }
-  run[run.size - 1].times[at] - run[start].times[at] >= hold
+// Whether the sound frames first..=last, which all have the command's value, end with a full hold.
+fn Model.is_held(self, first: Int, last: Int, at: Int, command: Command) -> Bool {
+  var start = last
+  while start > first and not @is_broken_before(start, at, command) { start -= 1 }
+  @frames[last].times[at] - @frames[start].times[at] >= command.hold
+}
+
+fn Model.is_broken_before(self, index: Int, at: Int, command: Command) -> Bool {
+  @frames[index].end() - @frames[index - 1].end() > 250ms or @short_frames.any(((place, short)) => {
+    place == index
+      and short.bytes.get(at) is some(value)
+      and not (command.low <= value <= command.high)
+  })
 }
 
 fn pick<T: Copy>(edit rng: random.Rng, choices: [T]) -> T { choices[rng.below(choices.size)] }
@@ -136,8 +156,10 @@ fn random_traffic(edit rng: random.Rng, control_slot: Int) -> List<Timed> {
       Timed { event: :byte(0), elapsed: pick(edit rng, [120us, 150us]) },
     ]
 
-    for slot in 1..=if rng.chance(0.1) { rng.below(12) } else { 12 } {
-      value = if slot == control_slot { control_value } else { u8(rng.below(256)) }
+    is_short = rng.chance(0.1)
+    strays = is_short and rng.chance(0.5)
+    for slot in 1..=if is_short { rng.below(12) } else { 12 } {
+      value = if slot == control_slot and not strays { control_value } else { u8(rng.below(256)) }
       frame.push(Timed { event: :byte(value), elapsed: pick(edit rng, [40us, 55us, 70us]) })
     }
 
