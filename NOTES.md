@@ -15,11 +15,11 @@ SPEC.md is silent on these. Each has the answer that the package gives today.
 
 ## What must always hold
 1. A two-byte level never mixes bytes from different frames. All my levels come from one frame.
-2. A frame with a line error before my last channel changes nothing. Nor does one that ends early,
-   or one of another type.
+2. A frame with a line error before my last channel changes nothing. Nor does one of another type.
+   One that ends early changes no level and fires no command.
 3. A sound frame always sets my levels, from my own channels and nobody else's.
 4. A reset, or any other command, fires only after its value has been held for the full time,
-   going by the sound frames.
+   going by the sound frames, and by the short ones that reach my control channel.
 5. It then fires only once, until I let go of it, even if the signal drops out or the fixture restarts.
 6. When the signal is lost, my light does what I configured, on time, and recovers with the signal.
 7. Nothing on the cable can crash the receiver or make it use more memory.

@@ -55,9 +55,10 @@ The timing scheme is invented, and isn't DMX512's. Every limit is inclusive.
 | Up to 512 level bytes | Each ends 40 to 70 us after the byte before it. |
 
 A frame is **sound** if it has type 0, and keeps to these limits with no line error as far as the
-fixture's last channel. The limits are tight so that timing exposes a byte or a break that went
-missing, so take your times from a capture timer. There's no checksum, so a flipped bit that the UART
-doesn't notice is applied.
+fixture's last channel. It's **short** if its only fault is that the next break comes before that
+channel. The limits are tight so that timing exposes a byte or a break that went missing, so take
+your times from a capture timer. There's no checksum, so a flipped bit that the UART doesn't notice
+is applied.
 
 **Signal loss.** Levels start at `home`. After more than 250 ms with no sound frame, the signal is
 `:lost` and the levels are kept. After the fixture's `loss_delay` (2 s by default) it's `:gone`, and
@@ -65,8 +66,8 @@ they go home, apart from those marked `stays_on_loss`. The next sound frame brin
 
 **Commands.** A command fires on the first sound frame whose control byte comes at least `hold` after
 the first one in its range, if every sound frame between was in that range too. Signal loss restarts
-the hold. It can't fire again, or at all after power-up, until a sound frame has had a value outside
-its range.
+the hold, and so does a short frame whose control byte is outside the range. A command can't fire
+again, or at all after power-up, until a sound frame has had a value outside its range.
 
 **Cost.** A receiver's memory is in proportion to its own channels, and is allocated by `new`. An
 event takes 2 to 5 ns on a desktop processor, as measured by bench/main.stet over an hour of full
@@ -94,18 +95,18 @@ frames.
   the next sound frame brings it back. Time only passes when you call `receive`.
 - Each change of signal is reported, and no level changes unless `has_new_levels()` is true.
 - A command fires exactly when the rule above says: never before its value has been in every sound
-  frame for the full time, and never again until it has been let go, even across signal loss or a
-  restart. Only the commands in the fixture's list ever fire.
+  frame for the full time, with no other value in a short one, and never again until it has been let
+  go, even across signal loss or a restart. Only the commands in the fixture's list ever fire.
 
 The laws about whole histories are in proved.stet, and cover every fixture that `Receiver.new`
 accepts.
 
 ## Where the proofs stop
 
-- **A hold is judged by sound frames alone.** Nothing is proved about what was on the wire between
-  them, which can be 250 ms apart. Say that a frame comes every 25 ms, and every eighth is sound and
-  has the reset value. The reset fires, even if the other seven had 0 on the control channel before
-  a line error spoiled them.
+- **A hold is judged by sound and short frames alone.** Nothing is proved about what else was on the
+  wire, and sound frames can be 250 ms apart. Say that a frame comes every 25 ms, and every eighth is
+  sound and has the reset value. The reset fires, even if the other seven had 0 on the control
+  channel before a line error or a mistimed byte spoiled them.
 - The law about when commands fire covers 30,000 years of running.
 - The laws take the events and their times as given. A flipped bit that the UART doesn't report is
   applied.

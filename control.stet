@@ -9,7 +9,7 @@ import ./hold { Command, Hold, Reading }
 import ./line { Slot, Span }
 import ./watchdog { signal_timeout }
 
-// Both methods take the silence, which is the time since the latest sound frame.
+// The silence, here, is the time since the latest sound frame.
 pub type ControlChannel {
   pub readonly slot: Slot,
   pub readonly hold: Hold,
@@ -27,6 +27,13 @@ pub fn ControlChannel.offer(edit self, slot: Slot, value: u8, silence: Span) {
   if slot != @slot { return }
   @value = value
   @heard_at = silence
+}
+
+// Call this when a short frame ends. It can show that the desk let go during a hold, but it never
+// brings a command closer to firing.
+pub fn ControlChannel.end_early(edit self, slots_heard: Size) {
+  // Otherwise the value is from an earlier frame, which may have had a line error.
+  if slots_heard >= @slot { @hold.cancel_unless_covered(@value) }
 }
 
 // Call this when a frame is applied. Returns the index of the command that fires, if one does.

@@ -142,6 +142,10 @@ pub fn Receiver.receive(edit self, event: Event, elapsed: Span) -> Report {
   match @line.hear(event, elapsed) {
     :nothing => {}
     :skipped(reason) => report.frame = :skipped(reason)
+    :ended_early(slots_heard) => {
+      if edit @control is some(channel) { channel.end_early(slots_heard) }
+      report.frame = :skipped(:too_short)
+    }
     :slot(slot, value) => {
       if edit @control is some(channel) { channel.offer(slot, value, @watchdog.silence) }
       if @capture.offer(slot, value) {

@@ -25,7 +25,7 @@ pub fn Hold.new(take commands: List<Command>) -> Hold { Hold { commands } }
 
 // Returns the index of the command that fires, if one does.
 pub fn Hold.observe(edit self, reading: Reading) -> Size? {
-  index = @commands.find_where(command => command.covers(reading.value)) else {
+  index = @command_for(reading.value) else {
     @state = :released
     return none
   }
@@ -49,6 +49,15 @@ pub fn Hold.observe(edit self, reading: Reading) -> Size? {
 
   @state = :spent(index)
   index
+}
+
+// Gives up the hold that's under way, if this value is outside its command's range.
+pub fn Hold.cancel_unless_covered(edit self, value: u8) {
+  if @state is :holding(index, _) and @command_for(value) != index { @state = :released }
+}
+
+fn Hold.command_for(self, value: u8) -> Size? {
+  @commands.find_where(command => command.covers(value))
 }
 
 pub spec fn are_apart(commands: [Command]) -> Bool {

@@ -41,7 +41,11 @@ pub type Reason =
   | too_short       // The next break came before the fixture's last channel.
   | other_type(u8)  // It isn't a level frame. That's no fault.
 
-pub type Step = nothing | slot(Slot, u8) | skipped(Reason)
+pub type Step =
+  | nothing
+  | slot(Slot, u8)
+  | ended_early(Size)  // A break came after only this many slots, in a frame with no other fault.
+  | skipped(Reason)
 
 type Phase = wants_break | wants_type | wants_level
 
@@ -91,7 +95,7 @@ fn Line.hear_byte(edit self, value: u8, interval: Duration) -> Step {
 }
 
 fn Line.start(edit self) -> Step {
-  step = @skip(:too_short)
+  step: Step = if @phase == :wants_break { :nothing } else { :ended_early(@next_slot - 1) }
   @phase = :wants_type
   @next_slot = 1
   @quiet = 0s

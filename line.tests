@@ -48,7 +48,7 @@ test "an error or a stray pulse is reported once, and ends the frame" {
 test "an early break ends one frame and starts the next" {
   var line = in_frame(2)
   _ = line.hear(:byte(7), 50us)
-  expect line.hear(:low(300us), 1ms) == :skipped(:too_short)
+  expect line.hear(:low(300us), 1ms) == :ended_early(1)
   _ = line.hear(:byte(0), 135us)
   expect line.hear(:byte(8), 50us) == :slot(1, 8)
 }

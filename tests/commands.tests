@@ -107,6 +107,22 @@ test "a reset that's let go in a short frame has to be held for the full time ag
   expect send(edit receiver, 200, 1) == [reset]
 }
 
+test "a short frame leaves a hold alone, unless it has another value on the control channel" {
+  var receiver = ready(), spoiled = desk.frame([0, 0])
+  spoiled[3].event = :error
+  _ = send(edit receiver, 200, 30)
+  short = each(desk.frame([209]), desk.frame([]), desk.frame([0], 0x17))
+  expect fired(edit receiver, spoiled + short) == []
+  expect send(edit receiver, 200, 1) == [reset]
+}
+
+test "a short frame doesn't allow a reset after power-up, or a second one" {
+  var receiver = each(powered_up(), ready())
+  _ = send(edit receiver, 200, 31)
+  _ = fired(edit receiver, desk.frame([0]))
+  expect send(edit receiver, 200, 100) == []
+}
+
 // NOTES.md has this as an open question.
 test "a hold goes by the sound frames, whatever the spoiled ones between them carried" {
   control = Control { channel: 1, commands: [Command { low: 200, high: 209, hold: 3s }] }
