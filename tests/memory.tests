@@ -2,6 +2,7 @@
 // one either.
 
 import bytes
+import sim
 
 import dimmer { Fixture, Level, Receiver }
 import ../desk
@@ -28,4 +29,12 @@ test "each further level takes under 100 bytes" {
   levels = List.filled_by(count, i => Level { coarse: 2 * i + 1, fine: 2 * i + 2 })
   growth = size_after_a_full_frame(levels, 1) - size_after_a_full_frame(levels[..1], 1)
   expect growth < 100 * (count - 1)
+}
+
+test "129 levels take under 100 bytes each, with any spare room in their lists" {
+  fixture = Fixture {
+    levels: List.filled_by(129, i => Level { coarse: 2 * i + 1, fine: 2 * i + 2 }),
+  }
+
+  expect sim.bytes_allocated(() => { _ = Receiver.new(fixture, 1) }) < 100 * 129
 }
