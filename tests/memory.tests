@@ -31,10 +31,29 @@ test "each further level takes under 100 bytes" {
   expect growth < 100 * (count - 1)
 }
 
+// Unlike bytes.memory_size, this counts the spare room in a list.
+fn heap_size(fixture: Fixture, address: Int = 1) -> Int {
+  sim.bytes_allocated(() => { _ = Receiver.new(fixture, address) })
+}
+
 test "129 levels take under 100 bytes each, with any spare room in their lists" {
   fixture = Fixture {
     levels: List.filled_by(129, i => Level { coarse: 2 * i + 1, fine: 2 * i + 2 }),
   }
 
-  expect sim.bytes_allocated(() => { _ = Receiver.new(fixture, 1) }) < 100 * 129
+  expect heap_size(fixture) < 100 * 129
+}
+
+test "any number of levels, anywhere, asks the heap for under 100 bytes each" {
+  width = each(1, 2)
+  for count in 1..=512 / width {
+    levels = List.filled_by(count, i => Level {
+      coarse: width * i + 1,
+      fine: if width == 2 { 2 * i + 2 } else { none },
+    })
+
+    size = heap_size(Fixture { levels })
+    expect count <= size < 100 * count
+    expect heap_size(Fixture { levels }, 513 - width * count) == size
+  }
 }
