@@ -119,8 +119,8 @@ accepts.
 - The wording of a `BadFixture`.
 - That the timing limits expose a short circuit that the UART doesn't report, even one as long as a
   break. tests/cable.tests tries one at every 10 us of two frames.
-- That `new` sets no room aside for other slots. A receiver for one level takes under 512 bytes,
-  wherever its channels are, and each further level takes under 100.
+- That `new` sets no room aside for other slots. With no control channel, it asks the heap for under
+  100 bytes a level, wherever their channels are, and a whole receiver for one level takes under 512.
 
 The whole receiver is also compared with a plain model, on long runs of damaged frames.
 

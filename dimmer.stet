@@ -66,6 +66,7 @@ pub fn Receiver.new(fixture: Fixture, address: Int) -> Receiver fails BadFixture
 
   slots = fixture.slots(address)
   var sources = List<Source>()
+  sources.reserve_exact(fixture.levels.size)
   for at, level in fixture.levels {
     invariant sources.size == at
     invariant every i, source in sources {

@@ -72,6 +72,7 @@ pub fn Fixture.slots(self, address: Int) -> List<Slot> fails BadFixture {
   first = Slot.of(address) else fail :bad_address(address)
   is_used = @used_channels()
   var slots = List<Slot>()
+  slots.reserve_exact(is_used.count(used => used))
   for channel in 1..slot_count + 1 {
     // Each new slot is above those so far, which keeps the list in order.
     invariant rises(slots)
