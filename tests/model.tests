@@ -207,6 +207,8 @@ fn compare(fixture: Fixture, address: Int, events: [Timed]) -> Int {
       == if model.signal() != signal_before { some(model.signal()) } else { none }
     expect receiver.signal() == model.signal()
     expect levels(receiver) == fixture.levels.map(level => model.level(level))
+    has_gone = model.signal() == :gone and signal_before != :gone
+    expect report.has_new_levels() == (is_applied or has_gone)
     expect report.has_new_levels() or levels(receiver) == levels_before
     if report.command is not none { commands += 1 }
   }
