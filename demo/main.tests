@@ -9,3 +9,9 @@ test "the show has one reset, and pan never jumps" {
   expect output.count("pan ") == output.count("pan 4863") + output.count("pan 4864")
   expect output.contains("13.113 s  intensity 0, pan 4864")
 }
+
+test "the light is at home before the desk comes up" {
+  var stdout = FakeStdout.new()
+  _ = with Console = edit stdout, Log = FakeLog.new() { main() }
+  expect stdout.out.utf8_lossy().lines()[0] == "  0.000 s  intensity 0, pan 32768"
+}
