@@ -21,6 +21,8 @@ fn spot() -> Fixture {
 
 type Light { receiver: Receiver, now: Duration = 0s, outputs: Text = "" }
 
+fn Light.new() -> Light { Light { receiver: Receiver.new(spot(), 101) } }
+
 // Firmware would call this from its UART and timer handlers.
 fn Light.handle(edit self, event: Event, elapsed: dimmer.Span) {
   @now += elapsed
@@ -58,7 +60,7 @@ fn look(intensity: u8, pan: u16, control: u8 = 0) -> List<u8> {
 }
 
 fn main() {
-  var light = Light { receiver: Receiver.new(spot(), 101) }
+  var light = Light.new()
   light.watch("The desk comes up.", desk.frame(look(255, 0x12ff)), 10)
 
   var noisy = desk.frame(look(255, 0x1300))

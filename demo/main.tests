@@ -15,3 +15,20 @@ test "the light is at home before the desk comes up" {
   _ = with Console = edit stdout, Log = FakeLog.new() { main() }
   expect stdout.out.utf8_lossy().lines()[0] == "  0.000 s  intensity 0, pan 32768"
 }
+
+fn Light.expect_to_be_current(self) {
+  expect @outputs == "intensity {@receiver.level(0)}, pan {@receiver.level(1)}"
+}
+
+test "the light always shows the receiver's levels" (cues: List<(u8, u16, u8)>) {
+  with Console = FakeStdout.new() {
+    var light = Light.new()
+    light.expect_to_be_current()
+    for (intensity, pan, pause) in cues {
+      light.watch("A cue.", desk.frame(look(intensity, pan)))
+      light.expect_to_be_current()
+      light.handle(:tick, Int(pause) * 20ms)
+      light.expect_to_be_current()
+    }
+  }
+}
