@@ -11,6 +11,8 @@ Add it to a project with `stet add PATH/TO/THIS/FOLDER stage/dimmer`.
 import stage/dimmer { Command, Control, Fixture, Level, Receiver }
 import stage/dimmer/desk
 
+fn show(receiver: Receiver) { Console.print("{receiver.level(0)} {receiver.level(1)}") }
+
 fn main() {
   intensity = Level { coarse: 1 }
   pan = Level { coarse: 2, fine: 3, home: 0x8000, stays_on_loss: true }
@@ -19,18 +21,19 @@ fn main() {
 
   // At address 2, the fixture's channel 1 is slot 2.
   var receiver = Receiver.new(fixture, 2)
+  show(receiver)  // The levels start at home, and there may never be a desk.
 
   // The simulated desk stands in for your UART and timer.
   for timed in desk.frame([99, 255, 0x12, 0x34, 0, 99]) {
     report = receiver.receive(timed.event, timed.elapsed)
-    if report.has_new_levels() { Console.print("{receiver.level(0)} {receiver.level(1)}") }
+    if report.has_new_levels() { show(receiver) }
     if report.command == 0 { Console.print("reset") }
   }
 }
 ```
 
-That prints `255 4660`. demo/main.stet is a longer show, with noise, a reset and a pulled cable.
-Build it with `stet build demo/main.stet -o tmp/demo`.
+That prints `0 32768` and `255 4660`. demo/main.stet is a longer show, with noise, a reset and a
+pulled cable. Build it with `stet build demo/main.stet -o tmp/demo`.
 
 ## Calls
 
@@ -42,7 +45,8 @@ Build it with `stet build demo/main.stet -o tmp/demo`.
 | `signal()` | `:waiting`, `:present`, `:lost` or `:gone`. |
 
 `receive` returns a `Report`: a frame's verdict (applied, or why it was skipped), a change of signal,
-and the index of a command that fired. Read the levels again when its `has_new_levels()` is true.
+and the index of a command that fired. Read the levels once after `new`, and again whenever a
+report's `has_new_levels()` is true.
 
 ## The line
 

@@ -21,7 +21,11 @@ fn spot() -> Fixture {
 
 type Light { receiver: Receiver, now: Duration = 0s, outputs: Text = "" }
 
-fn Light.new() -> Light { Light { receiver: Receiver.new(spot(), 101) } }
+fn Light.new() -> Light {
+  var light = Light { receiver: Receiver.new(spot(), 101) }
+  light.drive_outputs()  // No report announces the home levels, and there may never be a desk.
+  light
+}
 
 // Firmware would call this from its UART and timer handlers.
 fn Light.handle(edit self, event: Event, elapsed: dimmer.Span) {

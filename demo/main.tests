@@ -6,7 +6,8 @@ test "the show has one reset, and pan never jumps" {
   expect code == 0
   output = stdout.out.utf8_lossy()
   expect output.lines().filter(line => line.contains("command")) == ["  3.911 s  command: reset"]
-  expect output.count("pan ") == output.count("pan 4863") + output.count("pan 4864")
+  expect output.count("pan 32768") == 1
+  expect output.count("pan ") == 1 + output.count("pan 4863") + output.count("pan 4864")
   expect output.contains("13.113 s  intensity 0, pan 4864")
 }
 
