@@ -121,8 +121,8 @@ accepts.
 ## What's only tested
 
 - The wording of a `BadFixture`.
-- That the timing limits expose a short circuit that the UART doesn't report, even one as long as a
-  break. tests/cable.tests tries one at every 10 us of two frames.
+- That a short circuit that's reported only as a `:low` pulse makes no wrong level, even one as long
+  as a break. tests/cable.tests tries those of 10 us to 1.1 ms, at every 10 us of two frames.
 - That `new` sets no room aside for other slots. With no control channel, it asks the heap for under
   100 bytes a level, wherever their channels are, and a whole receiver for one level takes under 512.
 

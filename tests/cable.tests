@@ -53,7 +53,7 @@ test "no silent outage makes a level that wasn't sent" {
 test "no short circuit makes a level that wasn't sent, even if it's as long as a break" {
   sent = two_frames(each(120us, 135us, 150us), each(40us, 50us, 70us))
   for from in 0..1800 by 10 {
-    for length in 200..=1000 by 10 {
+    for length in 10..=1100 by 10 {
       (start, end) = (from * 1us, (from + length) * 1us)
       short = Sent { event: :low(end - start), start, end }
       before = sent.filter(other => other.end <= start)
