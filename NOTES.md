@@ -1,15 +1,21 @@
 # Notes
 
 ## Open questions
-SPEC.md is silent on these. Each has the answer that the package gives today.
+SPEC.md doesn't settle these. Each has the answer that the package gives today.
 
 - **Does a line error after the fixture's last channel spoil the frame?** No. The frame is applied
   as soon as that channel arrives.
-- **Does a spoiled frame restart a command's hold?** No, since such a frame "changes nothing". The
-  hold does restart if sound frames stay away long enough for the signal to count as lost.
-  So a reset can fire though spoiled frames had another value on the control channel, even one that
-  arrived intact before the error. Restarting the hold would be stricter, but on a noisy line a
-  reset might then never fire.
+- **Does a frame with a line error or a mistimed byte restart a command's hold?** No, since such a
+  frame "changes nothing". So a reset can fire though such frames had another value on the control
+  channel, even one that arrived intact before the error, for up to 250 ms at a time. The hold could
+  restart just when that byte was another value, as it does for a short frame. That's safer, but a
+  frame with a line error could then delay a reset.
+- **Is one sound frame enough to let go of a command?** Yes. So one flipped bit that the UART misses
+  can let a reset that's still held fire again, a full hold later. Asking for two frames in a row
+  would stop that, but a desk that lets go for just one would get no second reset.
+- **May a frame start at any time?** Yes, since frames can have any length. So a short circuit and
+  then an outage can pass for a frame, and show the wrong slots until the next one. To tell them
+  apart, the scheme would need a checksum or a fixed time between breaks.
 - **May a command fire if its value is already there at power-up?** No, it has to be let go first.
   Otherwise a reset that restarts the firmware would fire again and again.
 
@@ -31,4 +37,6 @@ SPEC.md is silent on these. Each has the answer that the package gives today.
 - A fixture may have only a control channel.
 - A command with a hold of 0s fires on the first sound frame in its range, once it has been let go.
 - Going straight from one command's range to another's lets go of the first, and starts the second.
+- A loss of signal that starts and ends within one call of `receive` isn't reported, but it does
+  restart a hold.
 - A frame that just stops is reported at the next byte, pulse or error, and not on a tick.

@@ -39,7 +39,7 @@ pulled cable. Build it with `stet build demo/main.stet -o tmp/demo`.
 
 | Call | What it does |
 |-|-|
-| `Receiver.new(fixture, address)` | Fails with a `BadFixture` if the address or a channel is outside the 512 slots, the map is empty or uses a channel twice, a one-byte level's `home` is over 255, or a command's range is empty or overlaps another. |
+| `Receiver.new(fixture, address)` | Fails with a `BadFixture` if the address is outside the 512 slots or puts a channel past them, the map is empty or uses a channel twice, a one-byte level's `home` is over 255, or a command's range is empty or overlaps another. |
 | `receive(event, elapsed)` | Takes `:byte(value)`, `:low(length)`, `:error` or `:tick`, and the time since the previous call, which can't be negative. Send ticks while the line is quiet, or a lost signal goes unnoticed. |
 | `level(index)` | A level's value, by its place in the fixture's list: up to 255, or 65,535 with a fine channel. |
 | `signal()` | `:waiting`, `:present`, `:lost` or `:gone`. |
@@ -85,8 +85,8 @@ frames.
   allocates, in a native build of this package.
 - Whatever came before, a frame is applied exactly when it's sound. Every level then has the value of
   its own slots in the bytes since the latest break, so a two-byte level is never mixed.
-- If a desk keeps to the limits, no outage can mix two of its frames or shift a slot, even if the
-  UART reports nothing. Any of its bytes and breaks may go missing.
+- If a desk keeps to the limits, any of its bytes and breaks may go missing whole, and that can't mix
+  two of its frames or shift a slot, even if the UART reports nothing.
 - Each frame gets exactly one verdict, by the next break at the latest. A skipped frame is reported
   by the first event that spoils it, with the right reason.
 - An event that doesn't apply a frame changes no level and fires no command, except that levels go
@@ -113,14 +113,17 @@ accepts.
   channel before a line error or a mistimed byte spoiled them.
 - The law about when commands fire covers 30,000 years of running.
 - The laws take the events and their times as given. A flipped bit that the UART doesn't report is
-  applied.
-- The law about outages is for a cable with no other fault. A short circuit as long as a break, then
-  an outage, and then a 0 at the right time look just like the start of a frame. The levels would
-  come from the wrong slots.
+  applied. On the control channel it can pass for letting go, and a reset that the desk is still
+  holding then fires again after another full hold.
+- The law about outages is for a cable with no other fault, and leaves out a byte or a break that's
+  only partly lost. A short circuit as long as a break, then an outage, and then a 0 at the right
+  time look just like the start of a frame. The levels and the control byte would come from the wrong
+  slots.
 
 ## What's only tested
 
 - The wording of a `BadFixture`.
+- That `has_new_levels()` is only true when a frame is applied or the signal becomes `:gone`.
 - That a short circuit that's reported only as a `:low` pulse makes no wrong level, even one as long
   as a break. tests/cable.tests tries those of 10 us to 1.1 ms, at every 10 us of two frames.
 - That `new` sets no room aside for other slots. With no control channel, it asks the heap for under
