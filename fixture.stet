@@ -87,7 +87,9 @@ pub fn Fixture.slots(self, address: Int) -> List<Slot> fails BadFixture {
     }
   }
 
-  prove if @levels.size > 0 { @has_channel(@levels[0].coarse) }
+  // A fixture with a level or a control channel uses some channel, so it has a slot.
+  prove if @levels.size > 0 { is_used[@levels[0].coarse] }
+  prove if @control is some(control) { is_used[control.channel] }
   if slots.is_empty() { fail :no_channels }
   slots
 }
