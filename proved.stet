@@ -301,7 +301,9 @@ pub fn other_bytes_leave_no_trace(
 
 // What an onlooker with a clock knows about one command. Times are microseconds from power-up.
 spec data Onlooker {
-  is_let_go: Bool,  // A sound frame has had another value, since power-up and since it last fired.
+  // Two sound frames in a row have had other values, since power-up and since it last fired.
+  is_let_go: Bool,
+  is_away: Bool,    // The latest sound frame had another value.
   is_held: Bool,    // The latest sound frame had its value.
   held_since: Int,  // When that unbroken run began.
   last_frame_at: Int,
@@ -309,7 +311,14 @@ spec data Onlooker {
 }
 
 spec fn at_power_up() -> Onlooker {
-  Onlooker { is_let_go: false, held_since: 0, is_held: false, last_frame_at: 0, is_due: false }
+  Onlooker {
+    is_let_go: false,
+    is_away: false,
+    is_held: false,
+    held_since: 0,
+    last_frame_at: 0,
+    is_due: false,
+  }
 }
 
 spec fn are_all_for(values: [u8], command: Command) -> Bool {
@@ -330,8 +339,9 @@ spec fn Onlooker.after_frame(
   is_unbroken = @is_held and are_all_for(short_values, command) and now - @last_frame_at <= 250_000
   held_since = if is_unbroken { @held_since } else { heard_at }
   is_due = is_held and @is_let_go and heard_at - held_since >= command.hold.micros()
-  is_let_go = not is_held or (@is_let_go and not is_due)
-  Onlooker { is_let_go, held_since, is_held, last_frame_at: now, is_due }
+  is_away = not is_held
+  is_let_go = (@is_away and is_away) or (@is_let_go and not is_due)
+  Onlooker { is_let_go, is_away, is_held, held_since, last_frame_at: now, is_due }
 }
 
 // In any history of up to 30,000 years, a command fires exactly when its value has been in every
@@ -413,7 +423,7 @@ pub fn commands_fire_once_when_held(
   proof_only(is_last_slot(fixture, address, last_slot) and if now < 1 << 60 { agrees })
 }
 
-// The law above has the receiver agree with the onlooker. The next two show that the onlooker's
+// The law above has the receiver agree with the onlooker. The next three show that the onlooker's
 // rule does no harm, and speak only of what was seen: each sound frame, and the short ones that
 // led up to it.
 pub spec data Seen { short_values: [u8], value: u8, heard_at: Int, complete_at: Int }
@@ -461,16 +471,36 @@ proof fn hold_has_a_start(frames: [Seen], command: Command) {
 }
 
 // A fader that's left on reset can't fire it again, however long it's there, and whatever happens
-// to the signal. The first `since` frames end with a reset, or are none if the firmware restarted.
+// to the signal. Any number of sound frames may have any wrong value, if no two are in a row. The
+// first `since` frames end with a reset, or are none if the firmware restarted.
 pub proof fn no_command_repeats(frames: [Seen], since: Int, command: Command) {
   require 0 <= since < frames.size
   require since == 0 or watch(frames[..since], command).is_due
-  require every i in since..frames.size { frames[i].is_for(command) }
+  require every i in since + 1..frames.size {
+    frames[i - 1].is_for(command) or frames[i].is_for(command)
+  }
+
   claim not watch(frames, command).is_due and not watch(frames, command).is_let_go
 
   if since < frames.size - 1 {
     no_command_repeats(frames[..frames.size - 1], since, command)
   }
+}
+
+// Whatever came before, an operator who lets go for two sound frames, and then holds the value from
+// frames[from] on, gets the command on the first frame that makes up the full time, and no other.
+pub proof fn a_held_command_fires_once(frames: [Seen], from: Int, command: Command) {
+  require from >= 2 and is_steady(frames, from, command)
+  require not frames[from - 2].is_for(command) and not frames[from - 1].is_for(command)
+
+  spec last = frames.size - 1
+  spec full_at = frames[from].heard_at + command.hold.micros()
+  spec was_waiting = every i in from..last { frames[i].heard_at < full_at }
+  claim watch(frames, command).is_due == (was_waiting and frames[last].heard_at >= full_at)
+  claim watch(frames, command).is_let_go == (was_waiting and frames[last].heard_at < full_at)
+  claim watch(frames, command).held_since == frames[from].heard_at
+
+  if from < last { a_held_command_fires_once(frames[..last], from, command) }
 }
 
 // Only the fixture's own commands fire, so a fixture with no control channel never gets one.

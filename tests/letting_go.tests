@@ -78,3 +78,10 @@ test "another command's value counts as one of the two" {
   expect firings(first_reset() + between + sound(200, 200))
     == [(reset, 123), (flash, 204), (reset, 325)]
 }
+
+test "no stray value, however often it comes, repeats a held reset or allows one after a restart" {
+  stray = sound(1, u8(each(0..256)))
+  held = stray + sound(1, 200) + stray + sound(130, 200) + stray + sound(130, 200)
+  expect firings(first_reset() + held).filter(((command, _)) => command == reset) == [(reset, 123)]
+  expect not firings(held).any(((command, _)) => command == reset)
+}

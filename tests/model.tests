@@ -14,6 +14,10 @@ data Frame { bytes: List<u8>, times: List<Duration> }
 
 fn Frame.end(self) -> Duration { @times[@times.size - 1] }
 
+fn Frame.is_outside(self, at: Int, command: Command) -> Bool {
+  @bytes.get(at) is some(value) and not (command.low <= value <= command.high)
+}
+
 type Model {
   fixture: Fixture,
   address: Int,
@@ -94,29 +98,29 @@ fn Model.command(self) -> Size? {
   control = try @fixture.control
   at = @address + control.channel - 2
   for index, command in control.commands {
-    let_go = @frames.find_last_where(frame => not (command.low <= frame.bytes[at] <= command.high))
-      else continue
+    is_outside = @frames.map(frame => frame.is_outside(at, command))
+    lets_go = List.filled_by(@frames.size, i => i > 0 and is_outside[i - 1] and is_outside[i])
+    let_go = lets_go.find_last_where(each => each) else continue
     from = let_go + 1
-    completes = List.filled_by(@frames.size - from, i => @is_held(from, from + i, at, command))
+    completes = List.filled_by(@frames.size - from, i => @is_held(from + i, at, command))
     if completes.find(true) is some(first) and first == completes.size - 1 { return index }
   }
 
   none
 }
 
-// Whether the sound frames first..=last, which all have the command's value, end with a full hold.
-fn Model.is_held(self, first: Int, last: Int, at: Int, command: Command) -> Bool {
+// Whether this sound frame ends a full hold.
+fn Model.is_held(self, last: Int, at: Int, command: Command) -> Bool {
+  if @frames[last].is_outside(at, command) { return false }
   var start = last
-  while start > first and not @is_broken_before(start, at, command) { start -= 1 }
+  while start > 0 and not @is_broken_before(start, at, command) { start -= 1 }
   @frames[last].times[at] - @frames[start].times[at] >= command.hold
 }
 
 fn Model.is_broken_before(self, index: Int, at: Int, command: Command) -> Bool {
-  @frames[index].end() - @frames[index - 1].end() > 250ms or @short_frames.any(((place, short)) => {
-    place == index
-      and short.bytes.get(at) is some(value)
-      and not (command.low <= value <= command.high)
-  })
+  @frames[index - 1].is_outside(at, command)
+    or @frames[index].end() - @frames[index - 1].end() > 250ms
+    or @short_frames.any(((place, short)) => place == index and short.is_outside(at, command))
 }
 
 fn pick<T: Copy>(edit rng: random.Rng, choices: [T]) -> T { choices[rng.below(choices.size)] }
@@ -227,6 +231,23 @@ test "the receiver agrees with the model on a troubled line" {
   }
 
   expect commands > 400  // Or else the traffic has become too rough to try the holds.
+}
+
+// Random traffic seldom changes the control value in frame after frame.
+test "the receiver agrees with the model on every short run of control values" {
+  // 0 is no command's value. The last command fires on the second frame of a hold.
+  commands = [
+    Command { low: 1, high: 1, hold: 0s },
+    Command { low: 2, high: 2, hold: 0s },
+    Command { low: 3, high: 3, hold: 1us },
+  ]
+
+  fixture = Fixture { levels: [], control: Control { channel: 1, commands } }
+  frames = 7
+  for run in 0..4.pow(frames) {
+    values = List.filled_by(frames, i => u8(run / 4.pow(i) % 4))
+    _ = compare(fixture, 1, values.flat_map(value => desk.frame([value])))
+  }
 }
 
 test "the receiver agrees with the model on arbitrary events" (
