@@ -251,8 +251,9 @@ internal spec fn Receiver.has_held(
   self,
   index: Int,
   is_let_go: Bool,
+  is_away: Bool,
   is_held: Bool,
   held: Int,
 ) -> Bool {
-  @control is some(channel) and channel.hold.says(index, is_let_go, is_held, held)
+  @control is some(channel) and channel.hold.says(index, is_let_go, is_away, is_held, held)
 }

@@ -16,30 +16,43 @@ pub data Reading {
   follows_loss: Bool,  // The signal was lost in that time, so the value could have been anything.
 }
 
-// A command is named by its index.
-type State = unknown | released | holding(Size, Span) | spent(Size)
+// Where a sound frame left things. A command is named by its index.
+type State =
+  | unknown  // Stands in for the frames before power-up.
+  | idle     // The frame had no command's value, or a short one has since ended its hold.
+  | holding(Size, Span)
+  | spent(Size)  // The frame had this command's value, and it fired or hadn't been let go.
 
-pub type Hold { pub readonly commands: List<Command>, state: State = :unknown }
+// A value that's there from the start may be the very reset that restarted the firmware.
+fn State.bars(self, index: Size) -> Bool { self == :unknown or self == :spent(index) }
+
+// One frame can't tell noise from an operator, so it takes two in a row to let go of a command. A
+// command has been let go just when neither of the last two sound frames bars it.
+pub type Hold {
+  pub readonly commands: List<Command>,
+  state: State = :unknown,
+  earlier: State = :unknown,  // The state before the latest sound frame.
+}
 
 pub fn Hold.new(take commands: List<Command>) -> Hold { Hold { commands } }
 
 // Returns the index of the command that fires, if one does.
 pub fn Hold.observe(edit self, reading: Reading) -> Size? {
+  earlier = replace(edit @earlier, @state)
   index = @command_for(reading.value) else {
-    @state = :released
+    @state = :idle
+    return none
+  }
+
+  if @state.bars(index) or earlier.bars(index) {
+    @state = :spent(index)
     return none
   }
 
   held: Span = match @state {
-    // A value that's there from the start may be the very reset that restarted the firmware.
-    :unknown => {
-      @state = :spent(index)
-      return none
-    }
-    :spent(same) if same == index => return none
     :holding(same, so_far) if same == index and not reading.follows_loss =>
       so_far + reading.interval
-    :released | :holding(_, _) | :spent(_) => 0s
+    else => 0s
   }
 
   if held < @commands[index].hold {
@@ -53,7 +66,7 @@ pub fn Hold.observe(edit self, reading: Reading) -> Size? {
 
 // Gives up the hold that's under way, if this value is outside its command's range.
 pub fn Hold.cancel_unless_covered(edit self, value: u8) {
-  if @state is :holding(index, _) and @command_for(value) != index { @state = :released }
+  if @state is :holding(index, _) and @command_for(value) != index { @state = :idle }
 }
 
 fn Hold.command_for(self, value: u8) -> Size? {
@@ -68,12 +81,19 @@ pub spec fn are_apart(commands: [Command]) -> Bool {
   }
 }
 
-// Whether the state says this of one command. held is in microseconds.
-pub spec fn Hold.says(self, index: Int, is_let_go: Bool, is_held: Bool, held: Int) -> Bool {
-  match @state {
-    :unknown => not is_let_go and not is_held
+// Whether the two states say this of one command. is_away means that the latest sound frame was
+// outside its range, and held is in microseconds.
+pub spec fn Hold.says(
+  self,
+  index: Int,
+  is_let_go: Bool,
+  is_away: Bool,
+  is_held: Bool,
+  held: Int,
+) -> Bool {
+  is_barred = @state.bars(index) or @earlier.bars(index)
+  is_let_go != is_barred and (is_let_go or is_away != @state.bars(index)) and match @state {
     :holding(same, so_far) if same == index => is_let_go and is_held and so_far.micros() == held
-    :spent(same) if same == index => not is_let_go
-    else => is_let_go and not is_held
+    else => not (is_let_go and is_held)
   }
 }

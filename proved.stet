@@ -379,6 +379,7 @@ pub fn commands_fire_once_when_held(
         and receiver.has_held(
           index,
           onlooker.is_let_go,
+          onlooker.is_away,
           onlooker.is_held and are_all_for(short_values, command),
           last_heard_at - onlooker.held_since,
         )

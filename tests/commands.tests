@@ -16,7 +16,7 @@ fn powered_up(level: Int = 2) -> Receiver {
 
 fn ready() -> Receiver {
   var receiver = powered_up()
-  _ = send(edit receiver, 0, 1)
+  _ = send(edit receiver, 0, 2)
   receiver
 }
 
@@ -51,10 +51,11 @@ test "values just outside a range do nothing" {
   expect send(edit receiver, each(199, 211), 100) == []
 }
 
-test "one frame of another value restarts the hold, and allows another reset" {
+test "one frame of another value restarts the hold, and two allow another reset" {
   var receiver = ready()
-  _ = send(edit receiver, 200, each(30, 31))
-  expect send(edit receiver, each(0, 210), 1) == []
+  (held, away) = each((30, 1), (31, 2))
+  _ = send(edit receiver, 200, held)
+  expect send(edit receiver, each(0, 210), away) == []
   expect send(edit receiver, 200, 30) == []
   expect send(edit receiver, 200, 1) == [reset]
 }
@@ -85,7 +86,7 @@ test "signal loss restarts a hold, but doesn't allow a second reset" {
 test "a reset that's still held when the firmware restarts doesn't fire again" {
   var receiver = powered_up()
   expect send(edit receiver, 200, 100) == []
-  _ = send(edit receiver, 0, 1)
+  _ = send(edit receiver, 0, 2)
   expect send(edit receiver, 200, 31) == [reset]
 }
 
@@ -95,7 +96,7 @@ test "a spoiled frame neither fires, lets go of nor repeats a command" {
   _ = send(edit receiver, 200, 30)
   expect fired(edit receiver, spoiled) == []
   expect send(edit receiver, 200, 1) == [reset]
-  _ = fired(edit receiver, spoiled)
+  _ = fired(edit receiver, spoiled + spoiled)
   expect send(edit receiver, 200, 100) == []
 }
 
@@ -116,18 +117,17 @@ test "a short frame leaves a hold alone, unless it has another value on the cont
   expect send(edit receiver, 200, 1) == [reset]
 }
 
-test "a short frame doesn't allow a reset after power-up, or a second one" {
+test "short frames don't allow a reset after power-up, or a second one" {
   var receiver = each(powered_up(), ready())
   _ = send(edit receiver, 200, 31)
-  _ = fired(edit receiver, desk.frame([0]))
+  _ = fired(edit receiver, desk.frame([0]) + desk.frame([0]))
   expect send(edit receiver, 200, 100) == []
 }
 
-// NOTES.md has this as an open question.
 test "a hold goes by the sound frames, whatever the spoiled ones between them carried" {
   control = Control { channel: 1, commands: [Command { low: 200, high: 209, hold: 3s }] }
   var receiver = Receiver.new(Fixture { levels: [Level { coarse: 2, fine: 3 }], control }, 1)
-  _ = fired(edit receiver, desk.frame([0, 0, 0]))
+  _ = fired(edit receiver, desk.frame([0, 0, 0]) + desk.frame([0, 0, 0]))
 
   // A frame comes every 25 ms. All but the first of each round have 0, and an error at channel 3.
   rest = quiet(25ms - 585us)
@@ -145,7 +145,7 @@ test "a hold goes by the sound frames, whatever the spoiled ones between them ca
 
 test "a slow last frame doesn't make a reset early" {
   var receiver = powered_up(512), slots = List.filled(512, u8(0))
-  _ = fired(edit receiver, desk.frame(slots))
+  _ = fired(edit receiver, desk.frame(slots) + desk.frame(slots))
   slots[0] = 200
   for _ in 0..30 {
     _ = fired(edit receiver, desk.frame(slots) + quiet(99_900us - 26_035us))
