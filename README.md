@@ -70,8 +70,16 @@ they go home, apart from those marked `stays_on_loss`. The next sound frame brin
 
 **Commands.** A command fires on the first sound frame whose control byte comes at least `hold` after
 the first one in its range, if every sound frame between was in that range too. Signal loss restarts
-the hold, and so does a short frame whose control byte is outside the range. A command can't fire
-again, or at all after power-up, until a sound frame has had a value outside its range.
+the hold, and so does one sound or short frame whose control byte is outside the range.
+
+**Letting go.** A command can't fire again, or at all after power-up, until two sound frames in a row
+have had values outside its range. It then stays let go until it fires. The two values needn't be the
+same, and a skipped frame or a loss of signal between them neither counts nor breaks the row. Each
+command is judged by itself: a value in another's range counts as one of the two, and starts that
+other command's hold at once, if it has itself been let go.
+
+So one stray frame can't repeat a reset. The limit is that two wrong sound frames in a row still pass
+for letting go, and a desk that lets go for only one frame gets no second reset.
 
 **Cost.** A receiver's memory is in proportion to its own channels, and is allocated by `new`. An
 event takes 2 to 5 ns on a desktop processor, as measured by bench/main.stet over an hour of full
@@ -101,6 +109,10 @@ frames.
 - A command fires exactly when the rule above says: never before its value has been in every sound
   frame for the full time, with no other value in a short one, and never again until it has been let
   go, even across signal loss or a restart. Only the commands in the fixture's list ever fire.
+- While the desk holds a command, wrong values in sound frames can't make it fire a second time, or
+  after a restart, so long as no two of those frames are in a row.
+- Whatever came before, if the desk lets go for two sound frames and then keeps an unbroken hold,
+  the command fires on the first sound frame that makes up the full time, and on no other.
 
 The laws about whole histories are in proved.stet, and cover every fixture that `Receiver.new`
 accepts.
@@ -113,8 +125,9 @@ accepts.
   channel before a line error or a mistimed byte spoiled them.
 - The law about when commands fire covers 30,000 years of running.
 - The laws take the events and their times as given. A flipped bit that the UART doesn't report is
-  applied. On the control channel it can pass for letting go, and a reset that the desk is still
-  holding then fires again after another full hold.
+  applied. On the control channel, one such frame can restart a hold, or fire another command whose
+  `hold` is 0s. Two in a row can pass for letting go, and a reset that the desk is still holding then
+  fires again after another full hold.
 - The law about outages is for a cable with no other fault, and leaves out a byte or a break that's
   only partly lost. A short circuit as long as a break, then an outage, and then a 0 at the right
   time look just like the start of a frame. The levels and the control byte would come from the wrong
