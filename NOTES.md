@@ -4,10 +4,12 @@
 None.
 
 ## What must always hold
-1. A two-byte level never mixes bytes from different frames. All my levels come from one frame.
-2. A frame with a line error before my last channel changes nothing. Nor does one of another type.
-   One that ends early changes no level and fires no command.
-3. A sound frame always sets my levels, from my own channels and nobody else's.
+1. A two-byte level never mixes bytes from different frames, and it fades as one number. All my
+   levels, or their targets while they fade back, come from one frame.
+2. A frame with a line error before my last channel does no more than the same time of silence. Nor
+   does one of another type. One that ends early does no more to my levels, and fires no command.
+3. A sound frame always sets my levels, or their targets while they fade back, from my own channels
+   and nobody else's.
 4. A reset, or any other command, fires only after its value has been held for the full time,
    going by the sound frames, and by the short ones that reach my control channel.
 5. It then fires only once, until I let go of it, even if the signal drops out or the fixture restarts.
@@ -20,6 +22,13 @@ None.
 10. Only my own channels are stored, and the other slots cost me no memory.
 11. If I let go for two sound frames and then hold the value for the full time, the command fires,
     once, and never early.
+12. A fading level is always between its start and its target. While the target is steady, it never
+    turns back, and it's there when the time is up.
+13. How often I send ticks never changes what a level is at a given moment.
+14. With no fade times, my levels follow each sound frame at once, and go home at once.
+15. No level changes without a report of new levels.
+16. Verdicts, commands, and the signal's states and their times don't depend on fades.
+17. An ordinary byte costs the same however many levels I have, even during a fade.
 
 ## Other rules
 - A line error after the fixture's last channel doesn't spoil the frame, which is applied as soon as
@@ -32,5 +41,6 @@ None.
 - A fixture may have only a control channel.
 - A command with a hold of 0s fires on the first sound frame in its range, once it has been let go.
 - A loss of signal that starts and ends within one call of `receive` isn't reported, but it does
-  restart a hold.
+  restart a hold. If the signal was gone in that call, the levels fade back too.
+- A level that stays on loss is refused for a bad time to fade home, though it never uses that time.
 - A frame that just stops is reported at the next byte, pulse or error, and not on a tick.
