@@ -16,7 +16,13 @@ pub data Level {
   fine: Channel? = none,
   home: u16 = 0,  // The level until the first sound frame, and once the signal is gone.
   stays_on_loss: Bool = false,  // Keeps its last level instead, so that a head doesn't swing away.
+  fade_home: Span = 0s,  // How long it takes to go home, once the signal is gone.
+  fade_back: Span = 0s,  // How long it takes to join the desk, after that or after power-up.
 }
+
+const longest_fade = 10m
+
+fn is_fade_time(time: Span) -> Bool { time <= longest_fade and time % 1ms == 0s }
 
 // The channel that carries commands. Their ranges can't overlap.
 pub data Control { channel: Channel, commands: List<Command> }
@@ -35,6 +41,7 @@ pub type BadFixture =
   | home_too_high(Channel)
   | empty_command(Size)
   | commands_overlap(Size, Size)
+  | bad_fade_time(Channel)
 
 BadFixture is Shown {
   fn text(self) -> Text {
@@ -46,6 +53,8 @@ BadFixture is Shown {
       :home_too_high(channel) => "channel {channel} has one byte, so its home can't be over 255"
       :empty_command(index) => "command {index}'s lowest value is above its highest"
       :commands_overlap(a, b) => "commands {a} and {b} share a value"
+      :bad_fade_time(channel) =>
+        "channel {channel}'s fade times have to be whole milliseconds, up to 10 minutes"
     }
   }
 }
@@ -113,6 +122,10 @@ fn Fixture.used_channels(self) -> ChannelSet fails BadFixture {
     prove @uses(level.coarse) >= uses(@levels[..at + 1], level.coarse)
     prove if level.fine is some(fine) { @uses(fine) >= uses(@levels[..at + 1], fine) }
     if level.fine is none and level.home > 255 { fail :home_too_high(level.coarse) }
+    if not (is_fade_time(level.fade_home) and is_fade_time(level.fade_back)) {
+      fail :bad_fade_time(level.coarse)
+    }
+
     mark(edit is_used, level.coarse)
     if level.fine is some(fine) { mark(edit is_used, fine) }
   }
@@ -168,7 +181,14 @@ pub spec fn Fixture.is_valid(self, address: Int) -> Bool {
 spec fn Fixture.is_consistent(self) -> Bool {
   (every channel in 1..=512 { @uses(channel) <= 1 })
     and (every level in @levels { level.fine is not none or level.home <= 255 })
+    and (every level in @levels { level.has_usable_fades() })
     and if @control is some(control) { are_usable(control.commands) }
+}
+
+spec fn Level.has_usable_fades(self) -> Bool {
+  @fade_home.micros() % 1000 == 0
+    and @fade_back.micros() % 1000 == 0
+    and max(@fade_home, @fade_back) <= 600s
 }
 
 spec fn are_usable(commands: [Command]) -> Bool {
@@ -200,6 +220,9 @@ spec fn Fixture.has_flaw(self, fault: BadFixture) -> Bool {
     :channel_used_twice(channel) => @uses(channel) > 1
     :home_too_high(channel) => any level in @levels {
       level.coarse == channel and level.fine is none and level.home > 255
+    }
+    :bad_fade_time(channel) => any level in @levels {
+      level.coarse == channel and not level.has_usable_fades()
     }
     else => @control is some(control) and have_flaw(control.commands, fault)
   }

@@ -22,6 +22,22 @@ test "a one-byte level's home fits in a byte" {
   expect Fixture { levels: [Level { coarse: 1, home: 256 }] }.slots(1) fails :home_too_high(1)
 }
 
+fn with_fades(fade_home: Span, fade_back: Span, stays_on_loss: Bool = false) -> Fixture {
+  Fixture { levels: [Level { coarse: 2, fine: 3, stays_on_loss, fade_home, fade_back }] }
+}
+
+test "a fade may take any whole number of milliseconds, up to 10 minutes" {
+  expect with_fades(each(0s, 1ms, 10m), each(0s, 1ms, 10m)).slots(1) == [2, 3]
+}
+
+test "a fraction or a longer fade is refused, even if the level would never use it" {
+  time =
+    each(1us, 999us, 1500us, 10m - 1us, 10m + 1us, 10m + 1ms, Duration.from_ms(Int.max_value()))
+  stays_on_loss = each(false, true)
+  expect with_fades(time, 0s, stays_on_loss).slots(1) fails :bad_fade_time(2)
+  expect with_fades(10m, time, stays_on_loss).slots(each(1, 100)) fails :bad_fade_time(2)
+}
+
 expect Fixture { levels: [] }.slots(1) fails :no_channels
 
 fn with_control(channel: Channel, ranges: [(u8, u8)]) -> Fixture {
@@ -58,4 +74,5 @@ test message {
   :home_too_high(9)       => "channel 9 has one byte, so its home can't be over 255"
   :empty_command(2)       => "command 2's lowest value is above its highest"
   :commands_overlap(1, 2) => "commands 1 and 2 share a value"
+  :bad_fade_time(9)       => "channel 9's fade times have to be whole milliseconds, up to 10 minutes"
 }
