@@ -7,6 +7,7 @@ must not panic
 
 import ./capture { Capture }
 import ./control { ControlChannel }
+import ./fade { FadeClock, faded, longest_fade }
 import ./fixture as map
 import ./hold
 import ./line { Line }
@@ -30,11 +31,14 @@ pub type Verdict = applied | skipped(Reason)
 pub data Report {
   frame: Verdict? = none,  // Each frame gets one verdict, by the next break at the latest.
   signal: Signal? = none,  // The signal's new state, if it changed.
-  command: Size? = none,   // The index of the command that fired, in the control channel's list.
+  command: Size? = none,  // The index of the command that fired, in the control channel's list.
+  has_fade_step: Bool = false,  // A running fade reached another whole millisecond.
 }
 
 // Whether it's time to read the levels again. They never change otherwise.
-pub fn Report.has_new_levels(self) -> Bool { @frame == :applied or @signal == :gone }
+pub fn Report.has_new_levels(self) -> Bool {
+  @frame == :applied or @signal == :gone or @has_fade_step
+}
 
 // A level, and the positions of its bytes in the capture.
 type Source { level: Level, coarse: Size, fine: Size? }
@@ -45,9 +49,13 @@ pub type Receiver {
   watchdog: Watchdog,
   control: ControlChannel?,
   sources: List<Source>,
+  home_clock: FadeClock,  // This only counts while the signal is gone.
   pub readonly address: Slot,
 }
   claim every source in @sources { source.is_placed(@capture.slots, @address) }
+  claim every source in @sources {
+    max(source.level.fade_home, source.level.fade_back) <= longest_fade
+  }
   claim @line.last_slot == @capture.slots[@capture.slots.size - 1]
   claim if @control is some(channel) { channel.heard_at <= @watchdog.silence }
 
@@ -95,8 +103,15 @@ pub fn Receiver.new(fixture: Fixture, address: Int) -> Receiver fails BadFixture
     watchdog: Watchdog.new(fixture.loss_delay),
     control: control_channel,
     sources,
+    home_clock: FadeClock.new(longest(fixture.levels, level => level.time_to_home())),
     address,
   }
+}
+
+fn longest(levels: [Level], time: pure fn(Level) -> Span) -> Span {
+  var most: Span = 0s
+  for level in levels { most = max(most, time(level)) }
+  most
 }
 
 fn position(slots: [Slot], slot: Int) -> Size {
@@ -139,7 +154,12 @@ pub fn Receiver.receive(edit self, event: Event, elapsed: Span) -> Report {
 
   var report = Report {}
   signal_before = @signal()
-  @watchdog.pass(elapsed)
+  time_gone = @watchdog.pass(elapsed)
+  if @signal() == :gone {
+    if signal_before != :gone { @home_clock.start() }
+    report.has_fade_step = @home_clock.pass(time_gone)
+  }
+
   match @line.hear(event, elapsed) {
     :nothing => {}
     :skipped(reason) => report.frame = :skipped(reason)
@@ -163,25 +183,30 @@ pub fn Receiver.receive(edit self, event: Event, elapsed: Span) -> Report {
 
 pub fn Receiver.signal(self) -> Signal { @watchdog.signal }
 
+// Whether any level's fade is still running, even one that has nowhere to go.
+pub fn Receiver.is_fading(self) -> Bool { @signal() == :gone and @home_clock.is_running() }
+
 pub fn Receiver.level_count(self) -> Size { @sources.size }
 
 // Returns what the light should do now, for the level at this index of the fixture's list.
 pub fn Receiver.level(self, index: Size) -> u16 {
   require index < @level_count()
 
+  level = @sources[index].level
+  if @signal() == :waiting { return level.home }
+  value = @sent_level(index)
+  if @signal() != :gone or level.stays_on_loss { return value }
+  faded(value, level.home, level.fade_home, @home_clock.age)
+}
+
+// A level's value in the latest sound frame.
+internal fn Receiver.sent_level(self, index: Size) -> u16 {
+  require index < @level_count()
+
   source = @sources[index]
-  if is_at_home(source.level, @signal()) { return source.level.home }
   coarse = u16(@capture.live[source.coarse])
   fine = source.fine else return coarse
   coarse * 256 + u16(@capture.live[fine])
-}
-
-fn is_at_home(level: Level, signal: Signal) -> Bool {
-  match signal {
-    :waiting => true
-    :present | :lost => false
-    :gone => not level.stays_on_loss
-  }
 }
 
 // The rest is never compiled. It lets the claims above and the laws in proved.stet describe a

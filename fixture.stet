@@ -3,6 +3,7 @@
 must not panic
 
 import ./capture { rises }
+import ./fade { longest_fade }
 import ./hold { Command, are_apart }
 import ./line { Slot, Span, slot_count }
 
@@ -20,8 +21,6 @@ pub data Level {
   fade_back: Span = 0s,  // How long it takes to join the desk, after that or after power-up.
 }
 
-const longest_fade = 10m
-
 fn is_fade_time(time: Span) -> Bool { time <= longest_fade and time % 1ms == 0s }
 
 // The channel that carries commands. Their ranges can't overlap.
@@ -31,6 +30,11 @@ pub data Fixture {
   levels: List<Level>,
   control: Control? = none,
   loss_delay: Span = 2s,  // How long the last levels are kept after the signal is lost.
+}
+
+// A level that stays on loss doesn't fade home, whatever its time.
+internal fn Level.time_to_home(self) -> Span {
+  if @stays_on_loss { 0s } else { @fade_home }
 }
 
 pub type BadFixture =

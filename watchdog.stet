@@ -11,7 +11,7 @@ pub type Signal =
   | waiting  // There hasn't been a sound frame yet, so the levels are at home.
   | present
   | lost  // The last levels are kept, in case the signal comes back soon.
-  | gone  // The fixture's loss_delay has run out too, and the levels have gone home.
+  | gone  // The fixture's loss_delay has run out too, and the levels go home.
 
 pub type Watchdog {
   pub readonly loss_delay: Span,
@@ -27,11 +27,18 @@ pub type Watchdog {
 
 pub fn Watchdog.new(loss_delay: Span) -> Watchdog { Watchdog { loss_delay } }
 
-pub fn Watchdog.pass(edit self, elapsed: Span) {
+// Returns how much of this time the signal was gone for.
+pub fn Watchdog.pass(edit self, elapsed: Span) -> Span {
+  before = @silence
   @silence += elapsed
-  if @silence > signal_timeout and @signal != :waiting {
-    @signal = if @silence - signal_timeout > @loss_delay { :gone } else { :lost }
+  if @silence <= signal_timeout or @signal == :waiting { return 0s }
+  if @silence - signal_timeout <= @loss_delay {
+    @signal = :lost
+    return 0s
   }
+
+  @signal = :gone
+  elapsed - max(signal_timeout + @loss_delay - before, 0s)
 }
 
 // Call this when a sound frame is applied.
