@@ -21,7 +21,7 @@ pub fn Capture.new(take slots: List<Slot>) -> Capture {
   Capture { slots, live: List.filled(size, u8(0)), staged: List.filled(size, u8(0)) }
 }
 
-// Takes each slot of a frame in turn, from slot 1. Returns true if that made a new frame live.
+// Takes each slot of a frame in turn, from slot 1. Returns true if that was the last one wanted.
 pub fn Capture.offer(edit self, slot: Slot, value: u8) -> Bool {
   if slot == 1 { @next = 0 }
   if slot != @slots[@next] { return false }
@@ -31,9 +31,13 @@ pub fn Capture.offer(edit self, slot: Slot, value: u8) -> Bool {
     return false
   }
 
+  true
+}
+
+// Call this once when offer returns true.
+pub fn Capture.go_live(edit self) {
   // The next frame overwrites all of staged before it gets here, so nothing has to be copied.
   swap(edit @live, edit @staged)
-  true
 }
 
 pub spec fn rises(slots: [Int]) -> Bool {

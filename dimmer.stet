@@ -40,8 +40,8 @@ pub fn Report.has_new_levels(self) -> Bool {
   @frame == :applied or @signal == :gone or @has_fade_step
 }
 
-// A level, and the positions of its bytes in the capture.
-type Source { level: Level, coarse: Size, fine: Size? }
+// A level, the positions of its bytes in the capture, and where its latest fade back started.
+type Source { level: Level, coarse: u16, fine: u16?, start: u16 = 0 }
 
 pub type Receiver {
   line: Line,
@@ -49,6 +49,7 @@ pub type Receiver {
   watchdog: Watchdog,
   control: ControlChannel?,
   sources: List<Source>,
+  back_clock: FadeClock,  // This stands still while the signal is gone.
   home_clock: FadeClock,  // This only counts while the signal is gone.
   pub readonly address: Slot,
 }
@@ -103,6 +104,7 @@ pub fn Receiver.new(fixture: Fixture, address: Int) -> Receiver fails BadFixture
     watchdog: Watchdog.new(fixture.loss_delay),
     control: control_channel,
     sources,
+    back_clock: FadeClock.new(longest(fixture.levels, level => level.fade_back)),
     home_clock: FadeClock.new(longest(fixture.levels, level => level.time_to_home())),
     address,
   }
@@ -114,11 +116,11 @@ fn longest(levels: [Level], time: pure fn(Level) -> Span) -> Span {
   most
 }
 
-fn position(slots: [Slot], slot: Int) -> Size {
-  proved require slots.any(each => each == slot)
+fn position(slots: [Slot], slot: Int) -> u16 {
+  proved require slots.size <= line.slot_count and slots.any(each => each == slot)
   claim result < slots.size and slots[result] == slot
 
-  slots.find_where(each => each == slot) else never
+  u16(slots.find_where(each => each == slot) else never)
 }
 
 // Takes the next event on the line, and the time since the previous call. Only this moves
@@ -154,12 +156,7 @@ pub fn Receiver.receive(edit self, event: Event, elapsed: Span) -> Report {
 
   var report = Report {}
   signal_before = @signal()
-  time_gone = @watchdog.pass(elapsed)
-  if @signal() == :gone {
-    if signal_before != :gone { @home_clock.start() }
-    report.has_fade_step = @home_clock.pass(time_gone)
-  }
-
+  report.has_fade_step = @pass(elapsed)
   match @line.hear(event, elapsed) {
     :nothing => {}
     :skipped(reason) => report.frame = :skipped(reason)
@@ -170,6 +167,8 @@ pub fn Receiver.receive(edit self, event: Event, elapsed: Span) -> Report {
     :slot(slot, value) => {
       if edit @control is some(channel) { channel.offer(slot, value, @watchdog.silence) }
       if @capture.offer(slot, value) {
+        if @signal() is :waiting | :gone { @start_fading_back() }
+        @capture.go_live()
         if edit @control is some(channel) { report.command = channel.confirm(@watchdog.silence) }
         @watchdog.feed()
         report.frame = :applied
@@ -181,10 +180,27 @@ pub fn Receiver.receive(edit self, event: Event, elapsed: Span) -> Report {
   report
 }
 
+// Moves the clocks on. Returns true if a running fade reached another whole millisecond.
+fn Receiver.pass(edit self, elapsed: Span) -> Bool {
+  time_gone = @watchdog.pass(elapsed)
+  if time_gone == 0s { return @back_clock.pass(elapsed) }
+  has_step_back = @back_clock.pass(elapsed - time_gone)
+  @home_clock.pass(time_gone) or has_step_back
+}
+
+// This has to come before the new frame goes live, since what's showing depends on the old one.
+fn Receiver.start_fading_back(edit self) {
+  for index in 0..@level_count() { @sources[index].start = @level(index) }
+  @back_clock.start()
+  @home_clock.start()  // It waits at 0s until the signal goes.
+}
+
 pub fn Receiver.signal(self) -> Signal { @watchdog.signal }
 
 // Whether any level's fade is still running, even one that has nowhere to go.
-pub fn Receiver.is_fading(self) -> Bool { @signal() == :gone and @home_clock.is_running() }
+pub fn Receiver.is_fading(self) -> Bool {
+  if @signal() == :gone { @home_clock.is_running() } else { @back_clock.is_running() }
+}
 
 pub fn Receiver.level_count(self) -> Size { @sources.size }
 
@@ -194,7 +210,9 @@ pub fn Receiver.level(self, index: Size) -> u16 {
 
   level = @sources[index].level
   if @signal() == :waiting { return level.home }
-  value = @sent_level(index)
+
+  // Once the signal is gone, this is still what the level was showing at the moment that it went.
+  value = faded(@sources[index].start, @sent_level(index), level.fade_back, @back_clock.age)
   if @signal() != :gone or level.stays_on_loss { return value }
   faded(value, level.home, level.fade_home, @home_clock.age)
 }

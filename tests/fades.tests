@@ -124,3 +124,65 @@ test "a fade home ends on time, even if the silence gets too long to count" {
   _ = play(edit receiver, quiet(3s))
   expect levels(receiver) == [0, 32768, 28, 0] and not receiver.is_fading()
 }
+
+test "the levels fade up from home after power-up" {
+  var rig = Rig.new(spot())
+  expect not rig.tick(-1s).has_new_levels() and not rig.receiver.is_fading()
+  _ = rig.send(frame(a), 0s)
+  expect rig.levels_at(0s) == [0, 32768, 128, 77] and rig.receiver.is_fading()
+  expect rig.levels_at(999us) == [0, 32768, 128, 77]
+  expect rig.levels_at(1ms) == [0, 32753, 128, 77]
+  _ = rig.repeat(frame(a), 25ms, 250ms)
+  expect rig.levels_at(250ms) == [50, 28797, 78, 77]
+  _ = rig.repeat(frame(a), 275ms, 1.975s)
+
+  // This reading comes just before the next frame's last byte.
+  _ = rig.send(frame(a)[..7], 2s - 50us)
+  expect rig.levels_at(1.999999s) == [200, 1016, 28, 77] and rig.receiver.is_fading()
+  expect rig.receiver.receive(:byte(0), 1us).frame == :applied
+  expect levels(rig.receiver) == a and not rig.receiver.is_fading()
+}
+
+test "a fade back takes over from a fade home, and a new frame only moves its target" {
+  var rig = settled()
+  _ = rig.send(frame(b), 3.25s)
+  expect rig.levels_at(3.25s) == [150, 16884, 28, 11]
+  _ = rig.repeat(frame(b), 3.275s, 3.5s)
+  expect rig.levels_at(3.5s) == [138, 22273, 128, 11]
+  _ = rig.repeat(frame(b), 3.525s, 3.725s)
+  _ = rig.send(frame(a), 3.75s)
+  expect rig.levels_at(3.75s) == [175, 12913, 28, 77]
+  _ = rig.repeat(frame(a), 3.775s, 5.25s)
+  expect rig.levels_at(5.25s) == a
+}
+
+test "a frame that ends a mere loss starts no fade" {
+  var rig = settled()
+  _ = rig.send(frame(b), 2.25s)
+  expect rig.levels_at(2.25s) == b and not rig.receiver.is_fading()
+}
+
+test "a signal that goes and returns in one call fades back, and carries on while it's lost" {
+  var rig = settled()
+  _ = rig.send(frame(b), 2.250001s)
+  expect rig.levels_at(2.250001s) == [200, 1000, 28, 11]
+  expect rig.levels_at(2.750001s) == [150, 15750, 228, 11] and rig.receiver.signal() == :lost
+}
+
+test "a fade home takes over from a fade back, and a level that stays on loss stops" {
+  var rig = Rig.new(spot(0s))
+  _ = rig.send(frame(a), 0s)
+  if each(true, false) { expect rig.levels_at(250ms) == [50, 28797, 78, 77] }
+  expect rig.levels_at(1.25s) == [38, 30782, 78, 0]
+  expect rig.levels_at(4.25s) == [0, 32768, 78, 0]
+}
+
+test "a command fires on time during a fade" {
+  var rig = Rig.new(spot()), fired = List<(Duration, List<u16>)>()
+  for i in 0..200 {
+    reports = rig.send(frame(a, if i < 2 { 0 } else { 200 }), i * 25ms)
+    if reports.any(report => report.command == 0) { fired.push((rig.now, levels(rig.receiver))) }
+  }
+
+  expect fired == [(1.05s, [200, 16090, 28, 77])]
+}
