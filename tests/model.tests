@@ -18,6 +18,13 @@ fn Frame.is_outside(self, at: Int, command: Command) -> Bool {
   @bytes.get(at) is some(value) and not (command.low <= value <= command.high)
 }
 
+data Fade { start: u16, began: Duration, length: Duration, is_homeward: Bool }
+
+fn Fade.steps_by(self, now: Duration) -> Int { min(now - @began, @length) / 1ms }
+
+// What a level has been doing since the signal last went or returned.
+type Motion = still(u16) | fading(Fade)
+
 type Model {
   fixture: Fixture,
   address: Int,
@@ -26,11 +33,58 @@ type Model {
   frames: List<Frame> = [],
   // Each comes with the number of sound frames before it.
   short_frames: List<(Size, Frame)> = [],
+  motions: List<Motion>,        // One for each level.
+  has_fade_step: Bool = false,  // In the latest call.
+}
+
+fn Model.new(fixture: Fixture, address: Int) -> Model {
+  Model { fixture, address, motions: fixture.levels.map(level => Motion.still(level.home)) }
+}
+
+// Stops on the way, if the signal goes.
+fn Model.wait(edit self, elapsed: Duration) {
+  @has_fade_step = false
+  until = @now + elapsed
+  goes_at = @frames.last().map(frame => frame.end() + 250ms + @fixture.loss_delay)
+  if goes_at is some(moment) and @now <= moment < until {
+    @run_to(moment)
+    for i in 0..@motions.size {
+      level = @fixture.levels[i]
+      @motions[i] = if level.stays_on_loss {
+        :still(@level(i))
+      } else {
+        :fading(Fade { start: @level(i), began: @now, length: level.fade_home, is_homeward: true })
+      }
+    }
+  }
+
+  @run_to(until)
+}
+
+fn Model.run_to(edit self, moment: Duration) {
+  if @motions.any(
+    motion => motion is :fading(fade) and fade.steps_by(moment) > fade.steps_by(@now)
+  ) {
+    @has_fade_step = true
+  }
+
+  @now = moment
+}
+
+fn Model.fade_back(edit self) {
+  for i in 0..@motions.size {
+    length = @fixture.levels[i].fade_back
+    @motions[i] = :fading(Fade { start: @level(i), began: @now, length, is_homeward: false })
+  }
+}
+
+fn Model.is_fading(self) -> Bool {
+  @motions.any(motion => motion is :fading(fade) and @now < fade.began + fade.length)
 }
 
 // Returns whether a frame was applied.
 fn Model.receive(edit self, timed: Timed) -> Bool {
-  @now += timed.elapsed
+  @wait(timed.elapsed)
   if timed.event == :tick { return false }
   if timed.event is :low(length) {
     is_cut_short = 200us <= length <= 1ms and @since_low.size < @last_slot() + 2
@@ -44,6 +98,7 @@ fn Model.receive(edit self, timed: Timed) -> Bool {
   @since_low.push(Heard { event: timed.event, at: @now })
   if @since_low.size != @last_slot() + 2 { return false }
   frame = clean_frame(@since_low) else return false
+  if @signal() is :waiting | :gone { @fade_back() }
   @frames.push(frame)
   true
 }
@@ -82,9 +137,22 @@ fn Model.signal(self) -> Signal {
   }
 }
 
-fn Model.level(self, level: Level) -> u16 {
-  frame = @frames.last() else return level.home
-  if @signal() == :gone and not level.stays_on_loss { return level.home }
+fn Model.level(self, index: Int) -> u16 {
+  level = @fixture.levels[index]
+  match @motions[index] {
+    :still(value) => value
+    :fading(fade) => {
+      target = if fade.is_homeward { level.home } else { @sent_level(level) }
+      if @now >= fade.began + fade.length { return target }
+      distance = Int(max(fade.start, target) - min(fade.start, target))
+      moved = u16(distance * fade.steps_by(@now) / (fade.length / 1ms))
+      if target > fade.start { fade.start + moved } else { fade.start - moved }
+    }
+  }
+}
+
+fn Model.sent_level(self, level: Level) -> u16 {
+  frame = @frames[@frames.size - 1]
   coarse = u16(frame.bytes[@address + level.coarse - 2])
   if level.fine is some(fine) {
     (coarse << 8) | u16(frame.bytes[@address + fine - 2])
@@ -150,6 +218,15 @@ fn random_fixture(edit rng: random.Rng) -> Fixture {
   }
 }
 
+// The times are near those of a frame, of the gaps between frames, and of the signal's limits.
+fn add_fades(edit rng: random.Rng, edit fixture: Fixture) {
+  times = [0s, 1ms, 3ms, 250ms, 251ms, 600ms, 2s, 10m]
+  for edit level in fixture.levels {
+    level.fade_home = pick(edit rng, times)
+    level.fade_back = pick(edit rng, times)
+  }
+}
+
 // Mostly sound frames, with a control value that tends to stay put, and faults near each limit.
 fn random_traffic(edit rng: random.Rng, control_slot: Int) -> List<Timed> {
   var events = List<Timed>(), control_value = u8(0)
@@ -199,7 +276,7 @@ fn damage(edit rng: random.Rng, edit frame: List<Timed>) {
 
 // Returns how many commands fired.
 fn compare(fixture: Fixture, address: Int, events: [Timed]) -> Int {
-  var receiver = Receiver.new(fixture, address), model = Model { fixture, address }, commands = 0
+  var receiver = Receiver.new(fixture, address), model = Model.new(fixture, address), commands = 0
   for timed in events {
     signal_before = model.signal()
     levels_before = levels(receiver)
@@ -210,9 +287,11 @@ fn compare(fixture: Fixture, address: Int, events: [Timed]) -> Int {
     expect report.signal
       == if model.signal() != signal_before { some(model.signal()) } else { none }
     expect receiver.signal() == model.signal()
-    expect levels(receiver) == fixture.levels.map(level => model.level(level))
+    expect levels(receiver) == List.filled_by(fixture.levels.size, i => model.level(i))
+    expect receiver.is_fading() == model.is_fading()
     has_gone = model.signal() == :gone and signal_before != :gone
-    expect report.has_new_levels() == (is_applied or has_gone)
+    expect report.has_new_levels() == (is_applied or has_gone or model.has_fade_step)
+    expect report.has_fade_step == model.has_fade_step
     expect report.has_new_levels() or levels(receiver) == levels_before
     if report.command is not none { commands += 1 }
   }
@@ -221,10 +300,12 @@ fn compare(fixture: Fixture, address: Int, events: [Timed]) -> Int {
 }
 
 test "the receiver agrees with the model on a troubled line" {
+  has_fades = each(false, true)
   var commands = 0
   for seed in 0..400 {
     var rng = random.new(seed)
-    fixture = random_fixture(edit rng)
+    var fixture = random_fixture(edit rng)
+    if has_fades { add_fades(edit rng, edit fixture) }
     address = rng.between(1, 4)
     control_slot = address + (fixture.control?.channel else 1) - 1
     commands += compare(fixture, address, random_traffic(edit rng, control_slot))
@@ -255,11 +336,13 @@ test "the receiver agrees with the model on arbitrary events" (
   noise: List<(Event, u32)>,
 ) {
   var rng = random.new(seed)
-  fixture = random_fixture(edit rng)
+  var fixture = random_fixture(edit rng)
   var events = random_traffic(edit rng, fixture.control?.channel else 1)
   for (event, micros) in noise {
     events.insert(rng.below(events.size), Timed { event, elapsed: Int(micros) * 1us })
   }
 
+  _ = compare(fixture, 1, events)
+  add_fades(edit rng, edit fixture)
   _ = compare(fixture, 1, events)
 }
