@@ -8,7 +8,10 @@ type Action = reset | lamp_off
 
 fn spot() -> Fixture {
   Fixture {
-    levels: [Level { coarse: 1 }, Level { coarse: 2, fine: 3, home: 0x8000, stays_on_loss: true }],
+    levels: [
+      Level { coarse: 1, fade_home: 500ms, fade_back: 200ms },
+      Level { coarse: 2, fine: 3, home: 0x8000, stays_on_loss: true },
+    ],
     control: Control {
       channel: 4,
       commands: [
@@ -19,7 +22,13 @@ fn spot() -> Fixture {
   }
 }
 
-type Light { receiver: Receiver, now: Duration = 0s, outputs: Text = "" }
+type Light {
+  receiver: Receiver,
+  now: Duration = 0s,
+  outputs: Text = "",
+  printed: Text = "",  // The outputs, when they were last printed.
+  printed_at: Duration = 0s,
+}
 
 fn Light.new() -> Light {
   var light = Light { receiver: Receiver.new(spot(), 101) }
@@ -38,9 +47,14 @@ fn Light.handle(edit self, event: Event, elapsed: dimmer.Span) {
 }
 
 fn Light.drive_outputs(edit self) {
-  outputs = Attribute.all.map(each => "{each} {@receiver.level(Int(each))}").join(", ")
-  if outputs != @outputs { @say(outputs) }
-  @outputs = outputs
+  @outputs = Attribute.all.map(each => "{each} {@receiver.level(Int(each))}").join(", ")
+
+  // A fade has a step every millisecond, which is too many to print.
+  is_too_soon = @receiver.is_fading() and @now - @printed_at < 50ms
+  if @outputs == @printed or is_too_soon { return }
+  @say(@outputs)
+  @printed = @outputs
+  @printed_at = @now
 }
 
 fn Light.say(self, what: Str) {

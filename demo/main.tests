@@ -8,7 +8,19 @@ test "the show has one reset, and pan never jumps" {
   expect output.lines().filter(line => line.contains("command")) == ["  3.911 s  command: reset"]
   expect output.count("pan 32768") == 1
   expect output.count("pan ") == 1 + output.count("pan 4863") + output.count("pan 4864")
-  expect output.contains("13.113 s  intensity 0, pan 4864")
+  expect output.contains("13.613 s  intensity 0, pan 4864")
+}
+
+test "the lamp fades out when the cable is pulled, and fades in when it's plugged back" {
+  var stdout = FakeStdout.new()
+  _ = with Console = edit stdout, Log = FakeLog.new() { main() }
+  output = stdout.out.utf8_lossy()
+  rest = output.cut_text("Someone trips over the cable.").1 else panic("the show has this scene")
+  intensities =
+    rest.lines().filter_map(line => (try line.cut_text("intensity ").1).cut(',').0.to_int())
+
+  // A fade is printed at its first change, every 50 ms after that, and at its end.
+  expect intensities == [250, 225, 199, 174, 148, 123, 97, 72, 46, 21, 0, 1, 33, 65, 97, 128]
 }
 
 test "the light is at home before the desk comes up" {
