@@ -5,6 +5,8 @@ pub module
 
 must not panic
 
+import cost
+
 import ./capture { Capture }
 import ./control { ControlChannel }
 import ./fade { FadeClock, faded, longest_fade }
@@ -56,6 +58,10 @@ pub type Receiver {
   claim every source in @sources { source.is_placed(@capture.slots, @address) }
   claim every source in @sources {
     max(source.level.fade_home, source.level.fade_back) <= longest_fade
+  }
+  claim every source in @sources {
+    source.level.fade_back <= @back_clock.longest
+      and source.level.time_to_home() <= @home_clock.longest
   }
   claim @line.last_slot == @capture.slots[@capture.slots.size - 1]
   claim if @control is some(channel) { channel.heard_at <= @watchdog.silence }
@@ -111,6 +117,9 @@ pub fn Receiver.new(fixture: Fixture, address: Int) -> Receiver fails BadFixture
 }
 
 fn longest(levels: [Level], time: pure fn(Level) -> Span) -> Span {
+  claim every level in levels { time(level) <= result }
+  claim result == 0s or any level in levels { time(level) == result }
+
   var most: Span = 0s
   for level in levels { most = max(most, time(level)) }
   most
@@ -129,11 +138,18 @@ pub fn Receiver.receive(edit self, event: Event, elapsed: Span) -> Report {
   claim never allocates
   claim terminates
 
-  // Until a frame is applied, nothing changes, except that levels go home when the signal is gone.
+  // A tick, or a byte that doesn't apply a frame, costs no more for a larger fixture.
+  claim if event is :tick | :byte(_) and result.frame != :applied { cost.steps() <= 10 }
+
+  // Until a frame is applied, no target changes. Nor does a level with no fade times, except that
+  // it goes home when the signal is gone.
   claim if result.frame != :applied {
     result.command is none and every i, source in @sources {
       goes_home = result.signal == :gone and not source.level.stays_on_loss
-      @level(i) == if goes_home { source.level.home } else { (old self).level(i) }
+      @sent_level(i) == (old self).sent_level(i)
+        and if source.level.has_no_fades() {
+          @level(i) == if goes_home { source.level.home } else { (old self).level(i) }
+        }
     }
   }
 

@@ -167,6 +167,8 @@ pub spec fn Fixture.has_channel(self, channel: Int) -> Bool {
     or (@control is some(control) and control.channel == channel)
 }
 
+internal spec fn Level.has_no_fades(self) -> Bool { @fade_home == 0s and @fade_back == 0s }
+
 spec fn Level.has_channel(self, channel: Int) -> Bool {
   @coarse == channel or (@fine is some(fine) and fine == channel)
 }

@@ -56,8 +56,12 @@ spec fn level_in(bytes: [u8], address: Int, level: Level) -> Int {
 }
 
 spec fn shows(receiver: Receiver, fixture: Fixture, address: Int, bytes: [u8]) -> Bool {
-  receiver.level_count() == fixture.levels.size
-    and every i, level in fixture.levels { receiver.level(i) == level_in(bytes, address, level) }
+  receiver.level_count() == fixture.levels.size and every i, level in fixture.levels {
+    receiver.sent_level(i) == level_in(bytes, address, level)
+      and if level.fade_back == 0s or not receiver.is_fading() {
+        receiver.level(i) == level_in(bytes, address, level)
+      }
+  }
 }
 
 spec fn keeps_up(receiver: Receiver, frame: Passing) -> Bool {
@@ -66,7 +70,8 @@ spec fn keeps_up(receiver: Receiver, frame: Passing) -> Bool {
 }
 
 // Whatever came before, a frame is applied exactly when it's sound as far as the fixture's last
-// channel. Every level then comes from the fixture's own slots in that one frame.
+// channel. Every level, or its target if it's fading back, then comes from the fixture's own slots
+// in that one frame.
 pub fn sound_frames_set_the_levels(
   fixture: Fixture,
   address: Int,
@@ -169,8 +174,8 @@ spec fn due_level(latest: Look?, fixture: Fixture, address: Int, level: Level) -
   level_in(look.bytes, address, level)
 }
 
-// At every moment, what a caller reads from `signal` and `level` follows from the latest sound
-// frame and its age, and from nothing else.
+// At every moment, what a caller reads from `signal` follows from the latest sound frame and its
+// age, and from nothing else. So does each level that has no fade times.
 pub fn the_light_follows_the_latest_sound_frame(
   fixture: Fixture,
   address: Int,
@@ -197,7 +202,9 @@ pub fn the_light_follows_the_latest_sound_frame(
       and receiver.signal() == due_signal(latest, fixture)
       and every i,
     level in fixture.levels {
-      receiver.level(i) == due_level(latest, fixture, address, level)
+      if level.has_no_fades() {
+        receiver.level(i) == due_level(latest, fixture, address, level)
+      }
     },
   )
 }
