@@ -206,6 +206,12 @@ fn Receiver.pass(edit self, elapsed: Span) -> Bool {
 
 // This has to come before the new frame goes live, since what's showing depends on the old one.
 fn Receiver.start_fading_back(edit self) {
+  claim @back_clock.age == 0s and @home_clock.age == 0s
+  claim @sources.size == old @sources.size
+  claim every i, source in @sources {
+    source == Source { ..(old @sources)[i], start: (old self).level(i) }
+  }
+
   for index in 0..@level_count() { @sources[index].start = @level(index) }
   @back_clock.start()
   @home_clock.start()  // It waits at 0s until the signal goes.
@@ -282,6 +288,20 @@ internal spec fn Receiver.is_following(self, bytes: [u8], quiet: Duration) -> Bo
 // Whether the receiver still has the bytes of the latest sound frame, and knows its age.
 internal spec fn Receiver.has_kept(self, bytes: [u8], age: Duration) -> Bool {
   @capture.shows(bytes) and @watchdog.silence == age
+}
+
+// Whether a level's latest fade began this long ago, from this value.
+internal spec fn Receiver.has_faded(self, index: Size, start: Int, age: Int) -> Bool {
+  source = @sources.get(index) else return false
+  match @signal() {
+    :waiting => not @back_clock.is_running()
+    :present | :lost => start == source.start
+      and @back_clock.age.micros() == min(age, @back_clock.longest.micros())
+      and @home_clock.age == 0s
+    :gone => start
+        == faded(source.start, @sent_level(index), source.level.fade_back, @back_clock.age)
+      and @home_clock.age.micros() == min(age, @home_clock.longest.micros())
+  }
 }
 
 internal spec fn Receiver.has_control(self, slot: Int, commands: [Command]) -> Bool {

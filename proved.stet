@@ -209,6 +209,158 @@ pub fn the_light_follows_the_latest_sound_frame(
   )
 }
 
+// A level's latest fade. Its length is in milliseconds, and its age is in microseconds.
+pub spec data Fade { start: Int, target: Int, length: Int, age: Int }
+
+spec fn still_at(value: Int) -> Fade { Fade { start: value, target: value, length: 0, age: 0 } }
+
+spec fn Fade.after(self, time: Int) -> Fade { Fade { ..self, age: @age + time } }
+
+spec fn Fade.is_running(self) -> Bool { 0 <= @age < @length * 1000 }
+
+spec fn Fade.value(self) -> Int {
+  if not @is_running() { return @target }
+  if @target >= @start {
+    @start + (@target - @start) * (@age / 1000) / @length
+  } else {
+    @start - (@start - @target) * (@age / 1000) / @length
+  }
+}
+
+// The fade that takes over if the signal goes now.
+spec fn Fade.homeward(self, level: Level) -> Fade {
+  if level.stays_on_loss { return still_at(@value()) }
+  Fade { start: @value(), target: Int(level.home), length: level.fade_home.ms(), age: 0 }
+}
+
+// The signal's state after this much more silence.
+spec fn signal_after(latest: Look?, elapsed: Span, fixture: Fixture) -> Signal {
+  look = latest else return :waiting
+  due_signal(Look { ..look, age: look.age + elapsed }, fixture)
+}
+
+spec fn Fade.after_silence(
+  self,
+  latest: Look?,
+  elapsed: Span,
+  fixture: Fixture,
+  level: Level,
+) -> Fade {
+  goes = due_signal(latest, fixture) != :gone and signal_after(latest, elapsed, fixture) == :gone
+  if goes and latest is some(look) {
+    until_gone = 250_000 + fixture.loss_delay.micros() - look.age.micros()
+    return @after(until_gone).homeward(level).after(elapsed.micros() - until_gone)
+  }
+
+  @after(elapsed.micros())
+}
+
+spec fn due_fade(
+  events: [Timed],
+  fixture: Fixture,
+  address: Int,
+  last_slot: Int,
+  level: Level,
+) -> Fade {
+  last = events.last() else return still_at(Int(level.home))
+  earlier = events[..events.size - 1]
+  latest = latest_look(earlier, last_slot)
+  before = due_fade(earlier, fixture, address, last_slot, level)
+  fade = before.after_silence(latest, last.elapsed, fixture, level)
+  if not completes_frame(events, last_slot) { return fade }
+  target = level_in(passing(events).bytes, address, level)
+  if signal_after(latest, last.elapsed, fixture) is :present | :lost {
+    return Fade { ..fade, target }
+  }
+
+  Fade { start: fade.value(), target, length: level.fade_back.ms(), age: 0 }
+}
+
+spec fn follows(receiver: Receiver, index: Size, level: Level, fade: Fade) -> Bool {
+  index < receiver.level_count()
+    and fade.age >= 0
+    and receiver.has_faded(index, fade.start, fade.age)
+    and match receiver.signal() {
+      :waiting => fade.target == level.home and fade.length == 0
+      :present | :lost =>
+        fade.target == receiver.sent_level(index) and fade.length == level.fade_back.ms()
+      :gone if level.stays_on_loss => fade.target == fade.start and fade.length == 0
+      :gone => fade.target == level.home and fade.length == level.fade_home.ms()
+    }
+}
+
+// At every moment, each level is just where the README's rules for fades put it.
+pub fn levels_follow_their_fades(
+  fixture: Fixture,
+  index: Size,
+  address: Int,
+  events: [Timed],
+) -> ProofOnly<Bool> {
+  proved require index < fixture.levels.size
+  claim if succeeds { result }
+
+  var receiver = Receiver.new(fixture, address)
+  spec last_slot = receiver.last_slot()
+  spec level = fixture.levels[index]
+  for at, timed in events {
+    invariant receiver.is_for(fixture, address) and receiver.last_slot() == last_slot
+    invariant keeps_up(receiver, passing(events[..at]))
+    invariant (receiver.signal() == :waiting) == (latest_look(events[..at], last_slot) is none)
+    invariant if latest_look(events[..at], last_slot) is some(look) {
+      receiver.has_kept(look.bytes, look.age)
+    }
+
+    invariant follows(
+      receiver,
+      index,
+      level,
+      due_fade(events[..at], fixture, address, last_slot, level),
+    )
+
+    // An event does to a fade what a tick would, unless it then applies a frame.
+    spec latest = latest_look(events[..at], last_slot)
+    spec before = due_fade(events[..at], fixture, address, last_slot, level)
+    spec aged = before.after_silence(latest, timed.elapsed, fixture, level)
+    var ticked = copy receiver
+    _ = ticked.receive(:tick, timed.elapsed)
+    prove ticked.signal() == signal_after(latest, timed.elapsed, fixture)
+    prove follows(ticked, index, level, aged)
+    prove ticked.level(index) == aged.value()
+    report = receiver.receive(timed.event, timed.elapsed)
+    prove (report.frame == :applied) == completes_frame(events[..at + 1], last_slot)
+    prove if report.frame != :applied { follows(receiver, index, level, aged) }
+    prove if report.frame == :applied {
+      receiver.sent_level(index) == level_in(passing(events[..at + 1]).bytes, address, level)
+    }
+
+    prove if report.frame == :applied and ticked.signal() is :present | :lost {
+      receiver.has_faded(index, aged.start, aged.age)
+    }
+
+    prove if report.frame == :applied and ticked.signal() is :waiting | :gone {
+      receiver.has_faded(index, ticked.level(index), 0)
+    }
+  }
+
+  spec fade = due_fade(events, fixture, address, last_slot, level)
+  proof_only(
+    is_last_slot(fixture, address, last_slot)
+      and receiver.level(index) == fade.value()
+      and if fade.is_running() { receiver.is_fading() }
+  )
+}
+
+// A fade never overshoots, never turns back while its target is steady, and arrives on time.
+pub proof fn fades_go_straight_to_their_targets(fade: Fade, time: Int) {
+  require fade.age >= 0 and time >= 0
+
+  spec later = fade.after(time).value()
+  claim fade.start <= fade.value() <= later <= fade.target
+    or fade.start >= fade.value() >= later >= fade.target
+  claim if fade.age >= fade.length * 1000 { fade.value() == fade.target }
+  claim if fade.age < 1000 and fade.length > 0 { fade.value() == fade.start }
+}
+
 spec fn is_break(timed: Timed) -> Bool { timed.event is :low(length) and 200us <= length <= 1ms }
 
 // Why the latest event spoils a frame that was sound until then, if it does.
