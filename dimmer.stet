@@ -290,6 +290,23 @@ internal spec fn Receiver.has_kept(self, bytes: [u8], age: Duration) -> Bool {
   @capture.shows(bytes) and @watchdog.silence == age
 }
 
+// Whether all that the levels are worked out from is the same.
+internal spec fn Receiver.lights_like(self, other: Receiver) -> Bool {
+  identical(@sources, other.sources)
+    and @capture.live == other.capture.live
+    and identical(@watchdog, other.watchdog)
+    and identical(@back_clock, other.back_clock)
+    and identical(@home_clock, other.home_clock)
+}
+
+internal spec fn Receiver.acts_like(self, other: Receiver) -> Bool {
+  @lights_like(other) and @line.acts_like(other.line) and identical(@capture, other.capture)
+}
+
+internal spec fn Receiver.has_no_fades(self) -> Bool {
+  @back_clock.longest == 0s and @home_clock.longest == 0s
+}
+
 // Whether a level's latest fade began this long ago, from this value.
 internal spec fn Receiver.has_faded(self, index: Size, start: Int, age: Int) -> Bool {
   source = @sources.get(index) else return false

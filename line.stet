@@ -111,6 +111,14 @@ fn Line.skip(edit self, reason: Reason) -> Step {
 
 pub spec fn Line.is_in_frame(self) -> Bool { @phase != :wants_break }
 
+// Between frames, nothing depends on quiet.
+pub spec fn Line.acts_like(self, other: Line) -> Bool {
+  @last_slot == other.last_slot
+    and @phase == other.phase
+    and @next_slot == other.next_slot
+    and if @is_in_frame() { @quiet == other.quiet }
+}
+
 // Whether the count is right, if these are the bytes since the break and the time since the
 // latest.
 pub spec fn Line.has_counted(self, bytes: [u8], quiet: Duration) -> Bool {

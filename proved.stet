@@ -2,7 +2,7 @@
 // users can't import it. Its limits are written out from the README, and not taken from the code.
 
 import ./desk { Timed }
-import ./dimmer { Command, Control, Fixture, Level, Reason, Receiver, Signal, Span }
+import ./dimmer { Command, Control, Event, Fixture, Level, Reason, Receiver, Report, Signal, Span }
 
 // What has been on the line since the latest low pulse.
 spec data Passing {
@@ -359,6 +359,82 @@ pub proof fn fades_go_straight_to_their_targets(fade: Fade, time: Int) {
     or fade.start >= fade.value() >= later >= fade.target
   claim if fade.age >= fade.length * 1000 { fade.value() == fade.target }
   claim if fade.age < 1000 and fade.length > 0 { fade.value() == fade.start }
+}
+
+spec fn look_alike(a: Receiver, b: Receiver) -> Bool {
+  a.is_fading() == b.is_fading()
+    and a.level_count() == b.level_count()
+    and every i in 0..a.level_count() { a.level(i) == b.level(i) }
+}
+
+// One more tick, at any time before any event, changes no level at that event or any later one. So
+// nor does any number of them.
+pub fn ticks_change_no_level(
+  receiver: Receiver,
+  event: Event,
+  elapsed: Span,
+  tick_at: Span,
+  later: [Timed],
+) -> ProofOnly<Bool> {
+  proved require tick_at <= elapsed
+  claim result
+
+  var plain = copy receiver, ticked = copy receiver
+  _ = plain.receive(event, elapsed)
+  _ = ticked.receive(:tick, tick_at)
+  _ = ticked.receive(event, elapsed - tick_at)
+  play_to_both(edit plain, edit ticked, later)
+  proof_only(look_alike(plain, ticked))
+}
+
+fn play_to_both(edit a: Receiver, edit b: Receiver, events: [Timed]) {
+  proved require a.acts_like(b)
+  claim a.acts_like(b)
+
+  for timed in events {
+    invariant a.acts_like(b)
+
+    _ = a.receive(timed.event, timed.elapsed)
+    _ = b.receive(timed.event, timed.elapsed)
+  }
+}
+
+// Until a frame is applied, whatever is on the line does just what silence would to the levels.
+pub fn skipped_frames_are_as_silence(receiver: Receiver, events: [Timed]) -> ProofOnly<Bool> {
+  claim result
+
+  var busy = copy receiver, silent = copy receiver, has_applied = false
+  for timed in events {
+    invariant has_applied or busy.lights_like(silent)
+
+    if busy.receive(timed.event, timed.elapsed).frame == :applied { has_applied = true }
+    _ = silent.receive(:tick, timed.elapsed)
+  }
+
+  proof_only(has_applied or look_alike(busy, silent))
+}
+
+// With no fade times, no fade ever runs, and new levels come only from a frame or a signal that
+// goes.
+pub fn no_fade_runs_without_a_time(
+  fixture: Fixture,
+  address: Int,
+  events: [Timed],
+) -> ProofOnly<Bool> {
+  proved require every level in fixture.levels { level.has_no_fades() }
+  claim if succeeds { result }
+
+  var receiver = Receiver.new(fixture, address), report = Report {}
+  for timed in events {
+    invariant receiver.has_no_fades() and not report.has_fade_step
+
+    report = receiver.receive(timed.event, timed.elapsed)
+  }
+
+  proof_only(
+    not receiver.is_fading()
+      and report.has_new_levels() == (report.frame == :applied or report.signal == :gone)
+  )
 }
 
 spec fn is_break(timed: Timed) -> Bool { timed.event is :low(length) and 200us <= length <= 1ms }
