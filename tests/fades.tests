@@ -186,3 +186,14 @@ test "a command fires on time during a fade" {
 
   expect fired == [(1.05s, [200, 16090, 28, 77])]
 }
+
+test "all 512 levels fade back and home, for up to 10 minutes each" {
+  map = List.filled_by(512, i => Level { coarse: i + 1, fade_home: 10m, fade_back: 10m - i * 1s })
+  var receiver = Receiver.new(Fixture { levels: map, loss_delay: 10m - 250ms }, 1)
+  _ = play(edit receiver, desk.frame(List.filled(512, u8(255))) + quiet(1m))
+  expect levels(receiver) == List.filled_by(512, i => u16(255 * 60 / (600 - i)))
+  _ = play(edit receiver, quiet(14m))
+  expect levels(receiver) == List.filled(512, u16(128))
+  _ = play(edit receiver, quiet(5m))
+  expect levels(receiver) == List.filled(512, u16(0)) and not receiver.is_fading()
+}
