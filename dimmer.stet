@@ -303,10 +303,6 @@ internal spec fn Receiver.acts_like(self, other: Receiver) -> Bool {
   @lights_like(other) and @line.acts_like(other.line) and identical(@capture, other.capture)
 }
 
-internal spec fn Receiver.has_no_fades(self) -> Bool {
-  @back_clock.longest == 0s and @home_clock.longest == 0s
-}
-
 // Whether a level's latest fade began this long ago, from this value.
 internal spec fn Receiver.has_faded(self, index: Size, start: Int, age: Int) -> Bool {
   source = @sources.get(index) else return false

@@ -425,11 +425,7 @@ pub fn no_fade_runs_without_a_time(
   claim if succeeds { result }
 
   var receiver = Receiver.new(fixture, address), report = Report {}
-  for timed in events {
-    invariant receiver.has_no_fades() and not report.has_fade_step
-
-    report = receiver.receive(timed.event, timed.elapsed)
-  }
+  for timed in events { report = receiver.receive(timed.event, timed.elapsed) }
 
   proof_only(
     not receiver.is_fading()
@@ -485,7 +481,6 @@ pub fn each_frame_gets_one_verdict(
   for at, timed in events {
     invariant keeps_up(receiver, passing(events[..at]))
     invariant events[..at].count(is_break) == verdicts + if receiver.is_in_frame() { 1 } else { 0 }
-    invariant if at > 0 and is_break(events[at - 1]) { receiver.is_in_frame() }
 
     report = receiver.receive(timed.event, timed.elapsed)
     spec verdicts += if report.frame is none { 0 } else { 1 }
