@@ -2,8 +2,8 @@
 
 The receiving end of a stage lighting cable, as a Stet package. Give it each byte and line event. It
 counts slots, keeps only your fixture's channels, and applies them all at once when the last has
-arrived in a sound frame. It also handles signal loss, and commands that have to be held, such as
-reset. It does no I/O and reads no clock.
+arrived in a sound frame. It also handles signal loss, with fades, and commands that have to be
+held, such as reset. It does no I/O and reads no clock.
 
 Add it to a project with `stet add PATH/TO/THIS/FOLDER stage/dimmer`.
 
@@ -39,14 +39,15 @@ pulled cable. Build it with `stet build demo/main.stet -o tmp/demo`.
 
 | Call | What it does |
 |-|-|
-| `Receiver.new(fixture, address)` | Fails with a `BadFixture` if the address is outside the 512 slots or puts a channel past them, the map is empty or uses a channel twice, a one-byte level's `home` is over 255, or a command's range is empty or overlaps another. |
-| `receive(event, elapsed)` | Takes `:byte(value)`, `:low(length)`, `:error` or `:tick`, and the time since the previous call, which can't be negative. Send ticks while the line is quiet, or a lost signal goes unnoticed. |
+| `Receiver.new(fixture, address)` | Fails with a `BadFixture` if the address is outside the 512 slots or puts a channel past them, the map is empty or uses a channel twice, a one-byte level's `home` is over 255, a fade time isn't a whole number of milliseconds up to 10 minutes, or a command's range is empty or overlaps another. |
+| `receive(event, elapsed)` | Takes `:byte(value)`, `:low(length)`, `:error` or `:tick`, and the time since the previous call, which can't be negative. Send ticks while the line is quiet, or a lost signal goes unnoticed and a fade stands still. |
 | `level(index)` | A level's value, by its place in the fixture's list: up to 255, or 65,535 with a fine channel. |
 | `signal()` | `:waiting`, `:present`, `:lost` or `:gone`. |
+| `is_fading()` | Whether any level's fade is still running. |
 
 `receive` returns a `Report`: a frame's verdict (applied, or why it was skipped), a change of signal,
-and the index of a command that fired. Read the levels once after `new`, and again whenever a
-report's `has_new_levels()` is true.
+the index of a command that fired, and whether a fade took a step. Read the levels once after `new`,
+and again whenever a report's `has_new_levels()` is true.
 
 ## The line
 
@@ -68,6 +69,23 @@ is applied.
 `:lost` and the levels are kept. After the fixture's `loss_delay` (2 s by default) it's `:gone`, and
 they go home, apart from those marked `stays_on_loss`. The next sound frame brings them back.
 
+**Fades.** Each level has a time to fade home and a time to fade back, as in
+`Level { coarse: 1, fade_home: 4s, fade_back: 1s }`. Both are 0s by default, which means at once. A
+fade starts from the value that the level is showing. After n whole milliseconds of a fade of T, it
+has moved n / T of the way to its target, rounded down. A two-byte level fades as one number.
+
+- **A fade home** starts when 250 ms and the `loss_delay` have passed since the latest sound frame,
+  however much later your next call is. A level that `stays_on_loss` stops where it is instead.
+- **A fade back** starts for every level with the first sound frame after power-up, or after the
+  signal has gone. Its target is the level's value in the latest sound frame, so a later frame moves
+  the target, but not the start or the clock. It carries on while the signal is only `:lost`, and a
+  frame that ends such a loss starts no fade. Once it's over, the level follows each frame at once.
+
+If the signal goes or returns during a fade, the new one takes over from the value showing at that
+moment. A fade runs for its full time even if it has nowhere to go, and each call in which it reaches
+another whole millisecond reports new levels. To switch a lamp off after it has faded home, wait
+until `signal()` is `:gone` and `is_fading()` is false.
+
 **Commands.** A command fires on the first sound frame whose control byte comes at least `hold` after
 the first one in its range, if every sound frame between was in that range too. Signal loss restarts
 the hold, and so does one sound or short frame whose control byte is outside the range.
@@ -83,7 +101,8 @@ for letting go, and a desk that lets go for only one frame gets no second reset.
 
 **Cost.** A receiver's memory is in proportion to its own channels, and is allocated by `new`. An
 event takes 2 to 5 ns on a desktop processor, as measured by bench/main.stet over an hour of full
-frames.
+frames, and ten minutes of a fade. A fading level is worked out when you read it, so only the byte
+that starts a fade back visits every level.
 
 ## What's proved
 
@@ -91,20 +110,29 @@ frames.
   gives for a refusal is true, though a fixture may have other faults too.
 - No series of events can make `receive` panic or hang. The compiler also checks that it never
   allocates, in a native build of this package.
-- Whatever came before, a frame is applied exactly when it's sound. Every level then has the value of
-  its own slots in the bytes since the latest break, so a two-byte level is never mixed.
+- Whatever came before, a frame is applied exactly when it's sound. Every level, or its target if
+  it's fading back, then has the value of its own slots in the bytes since the latest break, so a
+  two-byte level is never mixed.
 - If a desk keeps to the limits, any of its bytes and breaks may go missing whole, and that can't mix
   two of its frames or shift a slot, even if the UART reports nothing.
 - Each frame gets exactly one verdict, by the next break at the latest. A skipped frame is reported
   by the first event that spoils it, with the right reason.
-- An event that doesn't apply a frame changes no level and fires no command, except that levels go
-  home when the signal is reported `:gone`. So a frame with a line error before the last channel
-  changes nothing.
+- An event that doesn't apply a frame fires no command, and does just what a tick would to the levels.
+  So a frame with a line error before the last channel does no more to them than silence.
 - Only the fixture's own channels are stored. The value of any other byte leaves no trace in the
   receiver, apart from whether a type byte was 0.
-- At every moment, `signal` and `level` give just what the latest sound frame and its age call for.
-  So levels start at home, the signal is `:lost` and `:gone` at exactly the times given above, and
+- At every moment, the signal, and each level with no fade times, are just what the latest sound frame
+  and its age call for. So the signal is `:lost` and `:gone` at exactly the times given above, and
   the next sound frame brings it back. Time only passes when you call `receive`.
+- Every level starts at home, and at every moment is just where the rules for fades put it.
+  `is_fading()` is true while its fade runs.
+- A fading level is between its start and its target. While the target is steady, it never turns
+  back, and it's there when the time is up.
+- An extra tick changes no level at any later call.
+- With no fade times, no fade ever runs, and `has_new_levels()` is true just when a frame is applied
+  or the signal becomes `:gone`.
+- A tick, or a byte that doesn't apply a frame, takes at most 10 of Stet's steps for any fixture,
+  even during a fade. A step is about one turn of a loop.
 - Each change of signal is reported, and no level changes unless `has_new_levels()` is true.
 - A command fires exactly when the rule above says: never before its value has been in every sound
   frame for the full time, with no other value in a short one, and never again until it has been let
@@ -136,7 +164,9 @@ accepts.
 ## What's only tested
 
 - The wording of a `BadFixture`.
-- That `has_new_levels()` is only true when a frame is applied or the signal becomes `:gone`.
+- That, with fade times, `has_new_levels()` is true just when a frame is applied, the signal becomes
+  `:gone` or a running fade reaches another millisecond, and that `is_fading()` is false whenever
+  no fade is running.
 - That a short circuit that's reported only as a `:low` pulse makes no wrong level, even one as long
   as a break. tests/cable.tests tries those of 10 us to 1.1 ms, at every 10 us of two frames.
 - That `new` sets no room aside for other slots. With no control channel, it asks the heap for under
@@ -146,5 +176,5 @@ The whole receiver is also compared with a plain model, on long runs of damaged 
 
 ## What's checked at run time
 
-A negative `elapsed`, `hold` or `loss_delay`, a channel outside 1 to 512, or an index past the last
-level is the caller's mistake, and panics.
+A negative `elapsed`, `hold`, `loss_delay` or fade time, a channel outside 1 to 512, or an index past
+the last level is the caller's mistake, and panics.
