@@ -131,8 +131,6 @@ that starts a fade back visits every level.
 - An extra tick changes no level at any later call.
 - With no fade times, no fade ever runs, and `has_new_levels()` is true just when a frame is applied
   or the signal becomes `:gone`.
-- A tick, or a byte that doesn't apply a frame, takes at most 10 of Stet's steps for any fixture,
-  even during a fade. A step is about one turn of a loop.
 - Each change of signal is reported, and no level changes unless `has_new_levels()` is true.
 - A command fires exactly when the rule above says: never before its value has been in every sound
   frame for the full time, with no other value in a short one, and never again until it has been let
@@ -172,7 +170,9 @@ accepts.
 - That `new` sets no room aside for other slots. With no control channel, it asks the heap for under
   100 bytes a level, wherever their channels are, and a whole receiver for one level takes under 512.
 
-The whole receiver is also compared with a plain model, on long runs of damaged frames.
+The whole receiver is also compared with a plain model, on long runs of damaged frames, with and
+without fades. That an ordinary byte costs the same for any number of levels is only measured, by
+bench/main.stet.
 
 ## What's checked at run time
 

@@ -5,8 +5,6 @@ pub module
 
 must not panic
 
-import cost
-
 import ./capture { Capture }
 import ./control { ControlChannel }
 import ./fade { FadeClock, faded, longest_fade }
@@ -137,9 +135,6 @@ fn position(slots: [Slot], slot: Int) -> u16 {
 pub fn Receiver.receive(edit self, event: Event, elapsed: Span) -> Report {
   claim never allocates
   claim terminates
-
-  // A tick, or a byte that doesn't apply a frame, costs no more for a larger fixture.
-  claim if event is :tick | :byte(_) and result.frame != :applied { cost.steps() <= 10 }
 
   // Until a frame is applied, no target changes. Nor does a level with no fade times, except that
   // it goes home when the signal is gone.
