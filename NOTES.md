@@ -1,7 +1,15 @@
 # Notes
 
 ## Open questions
-None.
+The ticket for changing the address doesn't settle these. Each has the answer that's given today.
+
+- **Does a hold, or letting go, carry over to a new address?** No, commands start as at power-up.
+  Otherwise two slots' times could add up to one hold, a step away and back could repeat a held reset,
+  and another light's level could fire one (rules 4, 5 and 18). So the two frames of rule 11 have to
+  come after the latest change, and an operator who was holding a command has to start again.
+- **What becomes of a frame that's under way?** If it has no verdict yet, and none of the new channels
+  has passed, it's read at the new address. If one has passed, the frame no longer counts as sound,
+  and the call reports it as skipped (rules 1, 3, 9 and 10). One that has its verdict isn't read again.
 
 ## What must always hold
 1. A two-byte level never mixes bytes from different frames, and it fades as one number. All my
@@ -29,6 +37,12 @@ None.
 15. No level changes without a report of new levels.
 16. Verdicts, commands, and the signal's states and their times don't depend on fades.
 17. An ordinary byte costs the same however many levels I have, even during a fade.
+18. A change of address never makes the light move by itself.
+19. After a refused address, or the one that it already has, the receiver behaves just as if I hadn't
+    called.
+20. If I never change the address, none of the rules for changing it affects any answer.
+21. An address is refused just when a new receiver would refuse it, and for the same reason.
+22. A change of address sets no memory aside, and leaves the signal, its clock and every fade alone.
 
 ## Other rules
 - A line error after the fixture's last channel doesn't spoil the frame, which is applied as soon as
