@@ -2,7 +2,7 @@
 
 must not panic
 
-import ./line { Slot }
+import ./line { Slot, slot_count }
 
 // The three lists line up, and have an item for each slot that's kept.
 pub type Capture {
@@ -38,6 +38,14 @@ pub fn Capture.offer(edit self, slot: Slot, value: u8) -> Bool {
 pub fn Capture.go_live(edit self) {
   // The next frame overwrites all of staged before it gets here, so nothing has to be copied.
   swap(edit @live, edit @staged)
+}
+
+// Moves every slot by the same distance, and drops what's staged. What's live stays.
+pub fn Capture.shift(edit self, distance: Int) {
+  proved require every slot in @slots { 1 <= slot + distance <= slot_count }
+
+  for edit slot in @slots { slot += distance }
+  @next = 0
 }
 
 pub spec fn rises(slots: [Int]) -> Bool {

@@ -23,6 +23,13 @@ pub fn ControlChannel.new(slot: Slot, take commands: List<Command>) -> ControlCh
   ControlChannel { slot, hold: Hold.new(commands) }
 }
 
+// What the old slot carried says nothing of the new one, which may have another light's level, or a
+// reset that has already fired.
+pub fn ControlChannel.move_to(edit self, slot: Slot) {
+  @slot = slot
+  @hold.forget()
+}
+
 pub fn ControlChannel.offer(edit self, slot: Slot, value: u8, silence: Span) {
   if slot != @slot { return }
   @value = value

@@ -27,7 +27,7 @@ pub type Signal = watchdog.Signal
 
 pub type Verdict = applied | skipped(Reason)
 
-// What one event led to.
+// What one event, or a change of address, led to.
 pub data Report {
   frame: Verdict? = none,  // Each frame gets one verdict, by the next break at the latest.
   signal: Signal? = none,  // The signal's new state, if it changed.
@@ -128,6 +128,26 @@ fn position(slots: [Slot], slot: Int) -> u16 {
   claim result < slots.size and slots[result] == slot
 
   u16(slots.find_where(each => each == slot) else never)
+}
+
+// Moves all the fixture's channels to a new address, between any two events. The report is empty,
+// unless the change comes too late for the frame that's under way.
+pub fn Receiver.set_address(edit self, address: Int) -> Report fails BadFixture {
+  claim never allocates
+  claim terminates
+
+  first = Slot.of(address) else fail :bad_address(address)
+  if first == @address { return Report {} }
+  distance = first - @address
+  for slot in @capture.slots {
+    if slot + distance > line.slot_count { fail :past_last_slot(slot - @address + 1) }
+  }
+
+  @address = first
+  @capture.shift(distance)
+  if edit @control is some(channel) { channel.move_to(channel.slot + distance) }
+  is_too_late = @line.move_to(@capture.slots[0], @line.last_slot + distance)
+  if is_too_late { Report { frame: :skipped(:address_changed) } } else { Report {} }
 }
 
 // Takes the next event on the line, and the time since the previous call. Only this moves

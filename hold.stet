@@ -69,6 +69,12 @@ pub fn Hold.cancel_unless_covered(edit self, value: u8) {
   if @state is :holding(index, _) and @command_for(value) != index { @state = :idle }
 }
 
+// Starts again as at power-up, with no hold under way and no command let go.
+pub fn Hold.forget(edit self) {
+  @state = :unknown
+  @earlier = :unknown
+}
+
 fn Hold.command_for(self, value: u8) -> Size? {
   @commands.find_where(command => command.covers(value))
 }

@@ -36,10 +36,11 @@ pub type Event =
 
 // Why a frame wasn't applied.
 pub type Reason =
-  | line_error      // An error, or a low pulse that wasn't a break.
-  | mistimed        // A byte came too early or too late.
-  | too_short       // The next break came before the fixture's last channel.
-  | other_type(u8)  // It isn't a level frame. That's no fault.
+  | line_error       // An error, or a low pulse that wasn't a break.
+  | mistimed         // A byte came too early or too late.
+  | too_short        // The next break came before the fixture's last channel.
+  | other_type(u8)   // It isn't a level frame. That's no fault.
+  | address_changed  // The fixture moved to an address whose first channel had already passed.
 
 pub type Step =
   | nothing
@@ -73,6 +74,15 @@ pub fn Line.hear(edit self, event: Event, elapsed: Span) -> Step {
       :nothing
     }
   }
+}
+
+// Carries on with the frame that's under way only if first_slot is still to come. Returns true if
+// it gave one up.
+pub fn Line.move_to(edit self, first_slot: Slot, last_slot: Slot) -> Bool {
+  @last_slot = last_slot
+  is_too_late = @phase == :wants_level and @next_slot > first_slot
+  if is_too_late { @phase = :wants_break }
+  is_too_late
 }
 
 fn Line.hear_byte(edit self, value: u8, interval: Duration) -> Step {
