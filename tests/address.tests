@@ -1,7 +1,7 @@
 // A frame's time is when its break ends. Each reading, and each change of address, comes just after
 // a tick.
 
-import dimmer { Command, Control, Fixture, Level, Receiver, Report, Span }
+import dimmer { BadFixture, Command, Control, Fixture, Level, Receiver, Report, Span, Verdict }
 import ../desk
 import ./helpers { levels, play }
 
@@ -19,7 +19,7 @@ fn a(slot_4: u8 = 0, slot_8: u8 = 0) -> List<u8> { [200, 3, 232, slot_4, 100, 23
 type Rig {
   receiver: Receiver,
   now: Duration = -1ms,
-  verdicts: List<dimmer.Verdict> = [],
+  verdicts: List<Verdict> = [],
   resets: List<Duration> = [],  // The time of each frame that fired one.
 }
 
@@ -201,4 +201,39 @@ test "a frame that's under way gets one verdict, and is read at one address or n
 // The levels at this address, if each slot carries its own number.
 fn numbered_levels(address: Int) -> List<u16> {
   [u16(address), u16((address + 1) * 256 + address + 2)]
+}
+
+fn refusal_of_new(fixture: Fixture, address: Int) -> BadFixture? {
+  _ = Receiver.new(fixture, address) catch fault { return fault }
+  none
+}
+
+fn refusal_of_move(edit receiver: Receiver, address: Int) -> BadFixture? {
+  _ = receiver.set_address(address) catch fault { return fault }
+  none
+}
+
+test "every address gets the answer that a new receiver would give" {
+  fixture = each(
+    spot(),
+    Fixture { levels: [Level { coarse: 400, fine: 7 }, Level { coarse: 90 }] },
+    Fixture { levels: [], control: Control { channel: 30, commands: [] } },
+    Fixture { levels: List.filled_by(512, i => Level { coarse: 512 - i }) },
+  )
+
+  var receiver = Receiver.new(fixture, 1)
+  for address in -1..=514 {
+    expect refusal_of_move(edit receiver, address) == refusal_of_new(fixture, address)
+  }
+}
+
+test "the largest fixture that can move takes all 511 channels with it" {
+  fixture = Fixture { levels: List.filled_by(511, i => Level { coarse: i + 1 }) }
+  slots = List.filled_by(512, i => u8(i % 251))
+  var receiver = Receiver.new(fixture, 1)
+  for address in [2, 1] {
+    _ = receiver.set_address(address)
+    _ = play(edit receiver, desk.frame(slots))
+    expect levels(receiver) == slots[address - 1..address + 510].map(value => u16(value))
+  }
 }

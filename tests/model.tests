@@ -3,14 +3,14 @@
 
 import random
 
-import dimmer { Command, Control, Event, Fixture, Level, Receiver, Signal }
+import dimmer { Command, Control, Event, Fixture, Level, Receiver, Report, Signal }
 import ../desk { Timed }
 import ./helpers { levels }
 
 data Heard { event: Event, at: Duration }
 
-// A sound or short frame: its level bytes, and when each arrived.
-data Frame { bytes: List<u8>, times: List<Duration> }
+// A sound or short frame: its level bytes, when each arrived, and the address when it ended.
+data Frame { bytes: List<u8>, times: List<Duration>, address: Int }
 
 fn Frame.end(self) -> Duration { @times[@times.size - 1] }
 
@@ -31,6 +31,7 @@ type Model {
   now: Duration = 0s,
   since_low: List<Heard> = [],
   frames: List<Frame> = [],
+  frames_before_move: Size = 0,  // How many of those came before the latest change of address.
   // Each comes with the number of sound frames before it.
   short_frames: List<(Size, Frame)> = [],
   motions: List<Motion>,        // One for each level.
@@ -88,7 +89,7 @@ fn Model.receive(edit self, timed: Timed) -> Bool {
   if timed.event == :tick { return false }
   if timed.event is :low(length) {
     is_cut_short = 200us <= length <= 1ms and @since_low.size < @last_slot() + 2
-    if is_cut_short and clean_frame(@since_low) is some(short) {
+    if is_cut_short and clean_frame(@since_low, @address) is some(short) {
       @short_frames.push((@frames.size, short))
     }
 
@@ -97,10 +98,28 @@ fn Model.receive(edit self, timed: Timed) -> Bool {
 
   @since_low.push(Heard { event: timed.event, at: @now })
   if @since_low.size != @last_slot() + 2 { return false }
-  frame = clean_frame(@since_low) else return false
+  frame = clean_frame(@since_low, @address) else return false
   if @signal() is :waiting | :gone { @fade_back() }
   @frames.push(frame)
   true
+}
+
+// Returns whether that skipped a frame.
+fn Model.set_address(edit self, address: Int) -> Bool {
+  if address == @address { return false }
+  has_verdict = @since_low.size >= @last_slot() + 2
+  @address = address
+  @frames_before_move = @frames.size
+  has_missed_a_channel = @since_low.size >= @first_slot() + 2
+  is_clean = clean_frame(@since_low, address) is not none
+  if has_verdict or has_missed_a_channel { @since_low.clear() }
+  is_clean and has_missed_a_channel and not has_verdict
+}
+
+fn Model.first_slot(self) -> Int {
+  var first = @fixture.control?.channel else 512
+  for level in @fixture.levels { first = min(min(first, level.coarse), level.fine else 512) }
+  @address + first - 1
 }
 
 fn Model.last_slot(self) -> Int {
@@ -109,12 +128,12 @@ fn Model.last_slot(self) -> Int {
   @address + last - 1
 }
 
-fn clean_frame(heard: [Heard]) -> Frame? {
+fn clean_frame(heard: [Heard], address: Int) -> Frame? {
   if heard.size < 2 { return none }
   :low(length) = heard[0].event else return none
   if length < 200us or length > 1ms { return none }
   if heard[1].event != :byte(0) or not (120us <= heard[1].at - heard[0].at <= 150us) { return none }
-  var frame = Frame { bytes: [], times: [] }
+  var frame = Frame { bytes: [], times: [], address }
   for i in 2..heard.size {
     :byte(value) = heard[i].event else return none
     if not (40us <= heard[i].at - heard[i - 1].at <= 70us) { return none }
@@ -153,9 +172,9 @@ fn Model.level(self, index: Int) -> u16 {
 
 fn Model.sent_level(self, level: Level) -> u16 {
   frame = @frames[@frames.size - 1]
-  coarse = u16(frame.bytes[@address + level.coarse - 2])
+  coarse = u16(frame.bytes[frame.address + level.coarse - 2])
   if level.fine is some(fine) {
-    (coarse << 8) | u16(frame.bytes[@address + fine - 2])
+    (coarse << 8) | u16(frame.bytes[frame.address + fine - 2])
   } else {
     coarse
   }
@@ -167,7 +186,10 @@ fn Model.command(self) -> Size? {
   at = @address + control.channel - 2
   for index, command in control.commands {
     is_outside = @frames.map(frame => frame.is_outside(at, command))
-    lets_go = List.filled_by(@frames.size, i => i > 0 and is_outside[i - 1] and is_outside[i])
+    lets_go = List.filled_by(
+      @frames.size,
+      i => i > @frames_before_move and is_outside[i - 1] and is_outside[i],
+    )
     let_go = lets_go.find_last_where(each => each) else continue
     from = let_go + 1
     completes = List.filled_by(@frames.size - from, i => @is_held(from + i, at, command))
@@ -274,12 +296,17 @@ fn damage(edit rng: random.Rng, edit frame: List<Timed>) {
   }
 }
 
-// Returns how many commands fired.
-fn compare(fixture: Fixture, address: Int, events: [Timed]) -> Int {
+// Returns how many commands fired. A move is the index of an event, and an address to set before
+// it.
+fn compare(fixture: Fixture, address: Int, events: [Timed], moves: [(Size, Int)] = []) -> Int {
   var receiver = Receiver.new(fixture, address), model = Model.new(fixture, address), commands = 0
-  for timed in events {
+  for at, timed in events {
     signal_before = model.signal()
     levels_before = levels(receiver)
+    for (place, to) in moves {
+      if place == at { compare_move(edit receiver, edit model, to) }
+    }
+
     report = receiver.receive(timed.event, timed.elapsed)
     is_applied = model.receive(timed)
     expect (report.frame == :applied) == is_applied
@@ -299,6 +326,15 @@ fn compare(fixture: Fixture, address: Int, events: [Timed]) -> Int {
   commands
 }
 
+fn compare_move(edit receiver: Receiver, edit model: Model, address: Int) {
+  report = receiver.set_address(address)
+  skips = model.set_address(address)
+  expect report == if skips { Report { frame: :skipped(:address_changed) } } else { Report {} }
+  expect receiver.address == address and receiver.signal() == model.signal()
+  expect levels(receiver) == List.filled_by(model.motions.size, i => model.level(i))
+  expect receiver.is_fading() == model.is_fading()
+}
+
 test "the receiver agrees with the model on a troubled line" {
   has_fades = each(false, true)
   var commands = 0
@@ -312,6 +348,29 @@ test "the receiver agrees with the model on a troubled line" {
   }
 
   expect commands > 400  // Or else the traffic has become too rough to try the holds.
+}
+
+test "the receiver agrees with the model while its address changes" {
+  (has_fades, trips) = (each(false, true), each(2, 30))
+  var commands = 0
+  for seed in 0..200 {
+    var rng = random.new(seed)
+    var fixture = random_fixture(edit rng), moves = List<(Size, Int)>()
+    if has_fades { add_fades(edit rng, edit fixture) }
+    address = rng.between(1, 4)
+    events = random_traffic(edit rng, address + (fixture.control?.channel else 1) - 1)
+
+    // The frames are too short for some of these. Each trip comes back to the desk's commands.
+    for _ in 0..trips {
+      place = rng.below(events.size)
+      moves.push((place, rng.between(1, 8)))
+      moves.push((place + pick(edit rng, [0, 1, 5, 50]), address))
+    }
+
+    commands += compare(fixture, address, events, moves)
+  }
+
+  expect commands > 20
 }
 
 // Random traffic seldom changes the control value in frame after frame.
