@@ -1,5 +1,6 @@
 // Times an hour of full frames, for a small fixture at each end of the frame and for a huge one.
-// Then it does the same for ten minutes in which every level is fading.
+// Then it does the same for ten minutes in which every level is fading, and times changes of
+// address.
 import dimmer { Command, Control, Fixture, Level, Receiver, Span }
 import ../desk
 
@@ -27,6 +28,16 @@ fn time_frames(frames: Int, pairs: Int, address: Int, fade_back: Span) {
   )
 }
 
+fn time_moves(channels: Int) {
+  moves = 1_000_000
+  fixture = Fixture { levels: List.filled_by(channels, i => Level { coarse: i + 1 }) }
+  var receiver = Receiver.new(fixture, 2)
+  start = Clock.monotonic()
+  for i in 0..moves { _ = receiver.set_address(1 + i % 2) }
+  nanoseconds = (Clock.monotonic() - start).float_seconds() * 1e9 / F64(moves)
+  Console.print("{channels} channels: {nanoseconds.to_fixed(1)} ns a change of address")
+}
+
 fn main() {
   for (frames, fade_back) in [(frames_in_an_hour, 0s), (frames_in_an_hour / 6, 10m)] {
     Console.print("{frames} frames, with a fade of {fade_back}")
@@ -34,4 +45,7 @@ fn main() {
     time_frames(frames, 8, 496, fade_back)
     time_frames(frames, 255, 2, fade_back)
   }
+
+  time_moves(17)
+  time_moves(511)
 }
