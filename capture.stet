@@ -43,6 +43,8 @@ pub fn Capture.go_live(edit self) {
 // Moves every slot by the same distance, and drops what's staged. What's live stays.
 pub fn Capture.shift(edit self, distance: Int) {
   proved require every slot in @slots { 1 <= slot + distance <= slot_count }
+  claim @slots.size == old @slots.size
+  claim every i, slot in @slots { slot == (old @slots)[i] + distance }
 
   for edit slot in @slots { slot += distance }
   @next = 0

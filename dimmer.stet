@@ -63,6 +63,8 @@ pub type Receiver {
   }
   claim @line.last_slot == @capture.slots[@capture.slots.size - 1]
   claim if @control is some(channel) { channel.heard_at <= @watchdog.silence }
+  claim @address <= @capture.slots[0]
+  claim if @control is some(channel) { @capture.slots[0] <= channel.slot <= @line.last_slot }
 
 // The address is the slot of the fixture's channel 1.
 pub fn Receiver.new(fixture: Fixture, address: Int) -> Receiver fails BadFixture {
@@ -70,6 +72,7 @@ pub fn Receiver.new(fixture: Fixture, address: Int) -> Receiver fails BadFixture
   claim succeeds == fixture.is_valid(address)
   claim if fails fault { fixture.has_fault(address, fault) }
 
+  claim if succeeds { result.has_map_of(fixture) }
   claim if succeeds {
     result.signal() == :waiting
       and result.watchdog.loss_delay == fixture.loss_delay
@@ -135,6 +138,34 @@ fn position(slots: [Slot], slot: Int) -> u16 {
 pub fn Receiver.set_address(edit self, address: Int) -> Report fails BadFixture {
   claim never allocates
   claim terminates
+
+  // The light doesn't move, and the signal and the fades keep their clocks.
+  claim @lights_like(old self)
+  claim every i in 0..@level_count() { @level(i) == (old self).level(i) }
+  claim if succeeds {
+    @address == address
+      and (result == Report {} or result == Report { frame: :skipped(:address_changed) })
+  }
+
+  // The map stays as it is, and has to fit. A refusal names the lowest channel that doesn't.
+  claim every channel in 1..=512 { @watches(channel) == (old self).watches(channel) }
+  claim succeeds == (1 <= address and old @line.last_slot + address - old @address <= 512)
+  claim if fails fault {
+    if 1 <= address <= 512 {
+      fault is :past_last_slot(channel)
+        and @watches(channel)
+        and address + channel - 1 > 512
+        and every lower in 1..channel {
+          if @watches(lower) { address + lower - 1 <= 512 }
+        }
+    } else {
+      fault == :bad_address(address)
+    }
+  }
+
+  // A refused address, or the same one, leaves no trace.
+  claim if fails or address == old @address { identical(self, old self) }
+  claim if address == old @address { succeeds and result == Report {} }
 
   first = Slot.of(address) else fail :bad_address(address)
   if first == @address { return Report {} }
@@ -289,6 +320,14 @@ internal spec fn Receiver.only_watches(self, fixture: Fixture, address: Int) -> 
     and if @control is some(channel) { fixture.has_channel(channel.slot - address + 1) }
 }
 
+internal spec fn Receiver.watches(self, channel: Int) -> Bool {
+  any i in 0..@capture.slots.size { @capture.slots[i] - @address + 1 == channel }
+}
+
+internal spec fn Receiver.has_map_of(self, fixture: Fixture) -> Bool {
+  every channel in 1..=512 { @watches(channel) == fixture.has_channel(channel) }
+}
+
 internal spec fn Receiver.last_slot(self) -> Int { @line.last_slot }
 
 internal spec fn Receiver.is_in_frame(self) -> Bool { @line.is_in_frame() }
@@ -315,7 +354,10 @@ internal spec fn Receiver.lights_like(self, other: Receiver) -> Bool {
 }
 
 internal spec fn Receiver.acts_like(self, other: Receiver) -> Bool {
-  @lights_like(other) and @line.acts_like(other.line) and identical(@capture, other.capture)
+  @address == other.address
+    and @lights_like(other)
+    and @line.acts_like(other.line)
+    and identical(@capture, other.capture)
 }
 
 // Whether a level's latest fade began this long ago, from this value.

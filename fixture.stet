@@ -211,12 +211,18 @@ spec fn uses(levels: [Level], channel: Int) -> Int {
     + levels.count(level => level.fine is some(fine) and fine == channel)
 }
 
-// Whether this reason for a refusal is true.
+// Whether this reason for a refusal is true. Of the channels past the last slot, it names the
+// lowest.
 pub spec fn Fixture.has_fault(self, address: Int, fault: BadFixture) -> Bool {
   match fault {
     :no_channels => @levels.size == 0 and @control is none
     :bad_address(given) => given == address and not (1 <= address <= 512)
-    :past_last_slot(channel) => @has_channel(channel) and address + channel - 1 > 512
+    :past_last_slot(channel) => 1 <= address <= 512
+      and @has_channel(channel)
+      and address + channel - 1 > 512
+      and every lower in 1..channel {
+        if @has_channel(lower) { address + lower - 1 <= 512 }
+      }
     else => @has_flaw(fault)
   }
 }

@@ -2,7 +2,20 @@
 // users can't import it. Its limits are written out from the README, and not taken from the code.
 
 import ./desk { Timed }
-import ./dimmer { Command, Control, Event, Fixture, Level, Reason, Receiver, Report, Signal, Span }
+import ./dimmer {
+  BadFixture, Command, Control, Event, Fixture, Level, Reason, Receiver, Report, Signal, Span,
+}
+
+// The firmware may ask for any address between any two events.
+pub type Call = receive(Timed) | set_address(Int)
+
+// A refusal reports nothing.
+fn make(call: Call, edit receiver: Receiver) -> Report {
+  match call {
+    :receive(timed) => receiver.receive(timed.event, timed.elapsed)
+    :set_address(address) => receiver.set_address(address) catch _ { Report {} }
+  }
+}
 
 // What has been on the line since the latest low pulse.
 spec data Passing {
@@ -374,7 +387,7 @@ pub fn ticks_change_no_level(
   event: Event,
   elapsed: Span,
   tick_at: Span,
-  later: [Timed],
+  later: [Call],
 ) -> ProofOnly<Bool> {
   proved require tick_at <= elapsed
   claim result
@@ -387,31 +400,32 @@ pub fn ticks_change_no_level(
   proof_only(look_alike(plain, ticked))
 }
 
-fn play_to_both(edit a: Receiver, edit b: Receiver, events: [Timed]) {
+fn play_to_both(edit a: Receiver, edit b: Receiver, calls: [Call]) {
   proved require a.acts_like(b)
   claim a.acts_like(b)
 
-  for timed in events {
+  for call in calls {
     invariant a.acts_like(b)
 
-    _ = a.receive(timed.event, timed.elapsed)
-    _ = b.receive(timed.event, timed.elapsed)
+    _ = make(call, edit a)
+    _ = make(call, edit b)
   }
 }
 
-// Until a frame is applied, whatever is on the line does just what silence would to the levels.
-pub fn skipped_frames_are_as_silence(receiver: Receiver, events: [Timed]) -> ProofOnly<Bool> {
+// Until a frame is applied, whatever is on the line does just what silence would to the levels, the
+// fades and the signal, however the address changes.
+pub fn skipped_frames_are_as_silence(receiver: Receiver, calls: [Call]) -> ProofOnly<Bool> {
   claim result
 
   var busy = copy receiver, silent = copy receiver, has_applied = false
-  for timed in events {
+  for call in calls {
     invariant has_applied or busy.lights_like(silent)
 
-    if busy.receive(timed.event, timed.elapsed).frame == :applied { has_applied = true }
-    _ = silent.receive(:tick, timed.elapsed)
+    if make(call, edit busy).frame == :applied { has_applied = true }
+    if call is :receive(timed) { _ = silent.receive(:tick, timed.elapsed) }
   }
 
-  proof_only(has_applied or look_alike(busy, silent))
+  proof_only(has_applied or (look_alike(busy, silent) and busy.signal() == silent.signal()))
 }
 
 // With no fade times, no fade ever runs, and new levels come only from a frame or a signal that
@@ -419,13 +433,13 @@ pub fn skipped_frames_are_as_silence(receiver: Receiver, events: [Timed]) -> Pro
 pub fn no_fade_runs_without_a_time(
   fixture: Fixture,
   address: Int,
-  events: [Timed],
+  calls: [Call],
 ) -> ProofOnly<Bool> {
   proved require every level in fixture.levels { level.has_no_fades() }
   claim if succeeds { result }
 
   var receiver = Receiver.new(fixture, address), report = Report {}
-  for timed in events { report = receiver.receive(timed.event, timed.elapsed) }
+  for call in calls { report = make(call, edit receiver) }
 
   proof_only(
     not receiver.is_fading()
@@ -735,20 +749,39 @@ pub proof fn a_held_command_fires_once(frames: [Seen], from: Int, command: Comma
 }
 
 // Only the fixture's own commands fire, so a fixture with no control channel never gets one.
-pub fn only_listed_commands_fire(
-  fixture: Fixture,
-  address: Int,
-  events: [Timed],
-) -> ProofOnly<Bool> {
+pub fn only_listed_commands_fire(fixture: Fixture, address: Int, calls: [Call]) -> ProofOnly<Bool> {
   claim if succeeds { result }
 
   var receiver = Receiver.new(fixture, address), fired: Size? = none
   spec count = if fixture.control is some(control) { control.commands.size } else { 0 }
-  for timed in events {
+  for call in calls {
     invariant receiver.command_count() == count and if fired is some(index) { index < count }
 
-    fired = receiver.receive(timed.event, timed.elapsed).command
+    fired = make(call, edit receiver).command
   }
 
   proof_only(if fired is some(index) { index < count })
+}
+
+// Whatever came before, an address is refused just when a new receiver would refuse it, and for the
+// same reason.
+pub fn addresses_are_judged_as_when_new(
+  fixture: Fixture,
+  address: Int,
+  calls: [Call],
+  wanted: Int,
+) -> ProofOnly<Bool> {
+  claim if succeeds { result }
+
+  var receiver = Receiver.new(fixture, address)
+  for call in calls {
+    invariant receiver.has_map_of(fixture)
+
+    _ = make(call, edit receiver)
+  }
+
+  var when_new: BadFixture? = none, when_running: BadFixture? = none
+  _ = Receiver.new(fixture, wanted) catch fault { when_new = fault }
+  _ = receiver.set_address(wanted) catch fault { when_running = fault }
+  proof_only(when_running == when_new)
 }
