@@ -64,7 +64,9 @@ pub type Receiver {
   claim @line.last_slot == @capture.slots[@capture.slots.size - 1]
   claim if @control is some(channel) { channel.heard_at <= @watchdog.silence }
   claim @address <= @capture.slots[0]
-  claim if @control is some(channel) { @capture.slots[0] <= channel.slot <= @line.last_slot }
+  claim if @control is some(channel) {
+    any i in 0..@capture.slots.size { @capture.slots[i] == channel.slot }
+  }
 
 // The address is the slot of the fixture's channel 1.
 pub fn Receiver.new(fixture: Fixture, address: Int) -> Receiver fails BadFixture {
@@ -72,9 +74,16 @@ pub fn Receiver.new(fixture: Fixture, address: Int) -> Receiver fails BadFixture
   claim succeeds == fixture.is_valid(address)
   claim if fails fault { fixture.has_fault(address, fault) }
 
-  claim if succeeds { result.has_map_of(fixture) }
+  claim if succeeds {
+    result.address == address
+      and result.is_for(fixture)
+      and result.has_map_of(fixture)
+      and not result.is_in_frame()
+  }
+
   claim if succeeds {
     result.signal() == :waiting
+      and not result.is_fading()
       and result.watchdog.loss_delay == fixture.loss_delay
       and result.level_count() == fixture.levels.size
       and every i, level in fixture.levels { result.level(i) == level.home }
@@ -308,16 +317,10 @@ spec fn Source.is_placed(self, slots: [Int], address: Int) -> Bool {
     }
 }
 
-internal spec fn Receiver.is_for(self, fixture: Fixture, address: Int) -> Bool {
-  @address == address
-    and @watchdog.loss_delay == fixture.loss_delay
+internal spec fn Receiver.is_for(self, fixture: Fixture) -> Bool {
+  @watchdog.loss_delay == fixture.loss_delay
     and @sources.size == fixture.levels.size
     and every i, level in fixture.levels { @sources[i].level == level }
-}
-
-internal spec fn Receiver.only_watches(self, fixture: Fixture, address: Int) -> Bool {
-  (every slot in @capture.slots { fixture.has_channel(slot - address + 1) })
-    and if @control is some(channel) { fixture.has_channel(channel.slot - address + 1) }
 }
 
 internal spec fn Receiver.watches(self, channel: Int) -> Bool {
@@ -327,6 +330,8 @@ internal spec fn Receiver.watches(self, channel: Int) -> Bool {
 internal spec fn Receiver.has_map_of(self, fixture: Fixture) -> Bool {
   every channel in 1..=512 { @watches(channel) == fixture.has_channel(channel) }
 }
+
+internal spec fn Receiver.first_slot(self) -> Int { @capture.slots[0] }
 
 internal spec fn Receiver.last_slot(self) -> Int { @line.last_slot }
 
@@ -339,10 +344,10 @@ internal spec fn Receiver.is_following(self, bytes: [u8], quiet: Duration) -> Bo
   }
 }
 
-// Whether the receiver still has the bytes of the latest sound frame, and knows its age.
-internal spec fn Receiver.has_kept(self, bytes: [u8], age: Duration) -> Bool {
-  @capture.shows(bytes) and @watchdog.silence == age
-}
+// Whether the levels, or their targets, are from this frame at the present address.
+internal spec fn Receiver.has_read(self, bytes: [u8]) -> Bool { @capture.shows(bytes) }
+
+internal spec fn Receiver.silence(self) -> Duration { @watchdog.silence }
 
 // Whether all that the levels are worked out from is the same.
 internal spec fn Receiver.lights_like(self, other: Receiver) -> Bool {

@@ -9,6 +9,10 @@ import ./dimmer {
 // The firmware may ask for any address between any two events.
 pub type Call = receive(Timed) | set_address(Int)
 
+fn Call.elapsed(self) -> Span {
+  if self is :receive(timed) { timed.elapsed } else { 0s }
+}
+
 // A refusal reports nothing.
 fn make(call: Call, edit receiver: Receiver) -> Report {
   match call {
@@ -24,21 +28,26 @@ spec data Passing {
   quiet: Duration,  // The time since the pulse or the latest byte.
 }
 
-spec fn passing(events: [Timed]) -> Passing {
-  last = events.last() else return Passing { is_clean: false, bytes: [], quiet: 0s }
-  before = passing(events[..events.size - 1])
-  quiet = before.quiet + last.elapsed
-  is_on_time = if before.bytes.size == 0 { 120us <= quiet <= 150us } else { 40us <= quiet <= 70us }
-  match last.event {
+spec fn Passing.after(self, timed: Timed) -> Passing {
+  quiet = @quiet + timed.elapsed
+  is_on_time = if @bytes.size == 0 { 120us <= quiet <= 150us } else { 40us <= quiet <= 70us }
+  match timed.event {
     :low(length) => Passing { is_clean: 200us <= length <= 1ms, bytes: [], quiet: 0s }
     :byte(value) => Passing {
-      is_clean: before.is_clean and is_on_time,
-      bytes: before.bytes + [value],
+      is_clean: @is_clean and is_on_time,
+      bytes: @bytes + [value],
       quiet: 0s,
     }
-    :error => Passing { ..before, is_clean: false }
-    :tick => Passing { ..before, quiet }
+    :error => Passing { ..self, is_clean: false }
+    :tick => Passing { ..self, quiet }
   }
+}
+
+spec fn no_frame() -> Passing { Passing { is_clean: false, bytes: [], quiet: 0s } }
+
+spec fn passing(events: [Timed]) -> Passing {
+  last = events.last() else return no_frame()
+  passing(events[..events.size - 1]).after(last)
 }
 
 spec fn Passing.is_sound(self) -> Bool { @is_clean and (@bytes.size == 0 or @bytes[0] == 0) }
@@ -54,10 +63,66 @@ spec fn completes_frame(events: [Timed], last_slot: Int) -> Bool {
   last.event is :byte(_) and frame.is_sound() and frame.bytes.size == last_slot + 1
 }
 
-spec fn is_last_slot(fixture: Fixture, address: Int, slot: Int) -> Bool {
-  fixture.has_channel(slot - address + 1) and every channel in 1..=512 {
-    if fixture.has_channel(channel) { address + channel - 1 <= slot }
+// An address, and the slots of the fixture's first and last channels there.
+pub spec data Place { address: Int, first_slot: Int, last_slot: Int }
+
+spec fn place_of(receiver: Receiver) -> Place {
+  Place {
+    address: receiver.address,
+    first_slot: receiver.first_slot(),
+    last_slot: receiver.last_slot(),
   }
+}
+
+spec fn Place.is_for(self, fixture: Fixture, address: Int) -> Bool {
+  @address == address
+    and fixture.has_channel(@first_slot - address + 1)
+    and fixture.has_channel(@last_slot - address + 1)
+    and every channel in 1..=512 {
+      if fixture.has_channel(channel) { @first_slot <= address + channel - 1 <= @last_slot }
+    }
+}
+
+// Where the fixture is now, and what it can use of the frame that's passing.
+spec data Listener { place: Place, frame: Passing }
+
+spec fn Listener.is_in_frame(self) -> Bool { @frame.is_undecided(@place.last_slot) }
+
+// A frame outlasts a change only if it has no verdict yet, and none of the new channels has passed.
+spec fn Listener.moved_to(self, address: Int) -> Listener {
+  distance = address - @place.address
+  place = Place {
+    address,
+    first_slot: @place.first_slot + distance,
+    last_slot: @place.last_slot + distance,
+  }
+
+  if distance == 0 or address < 1 or place.last_slot > 512 { return self }
+  is_clean = @is_in_frame() and @frame.bytes.size <= place.first_slot
+  Listener { place, frame: Passing { ..@frame, is_clean } }
+}
+
+spec fn Listener.after(self, call: Call) -> Listener {
+  match call {
+    :receive(timed) => Listener { ..self, frame: @frame.after(timed) }
+    :set_address(address) => @moved_to(address)
+  }
+}
+
+spec fn listen(calls: [Call], start: Place) -> Listener {
+  last = calls.last() else return Listener { place: start, frame: no_frame() }
+  listen(calls[..calls.size - 1], start).after(last)
+}
+
+// Whether this call brings the fixture's last channel, in a sound frame.
+spec fn Listener.is_completed_by(self, call: Call) -> Bool {
+  :receive(timed) = call else return false
+  frame = @frame.after(timed)
+  timed.event is :byte(_) and frame.is_sound() and frame.bytes.size == @place.last_slot + 1
+}
+
+spec fn applies_frame(calls: [Call], start: Place) -> Bool {
+  calls.last() is some(last) and listen(calls[..calls.size - 1], start).is_completed_by(last)
 }
 
 // A level as the fixture's manual describes it, or -1 if the frame is too short to have it.
@@ -68,7 +133,8 @@ spec fn level_in(bytes: [u8], address: Int, level: Level) -> Int {
   Int(coarse_byte) * 256 + Int(fine_byte)
 }
 
-spec fn shows(receiver: Receiver, fixture: Fixture, address: Int, bytes: [u8]) -> Bool {
+spec fn shows(receiver: Receiver, fixture: Fixture, listener: Listener) -> Bool {
+  (bytes, address) = (listener.frame.bytes, listener.place.address)
   receiver.level_count() == fixture.levels.size and every i, level in fixture.levels {
     receiver.sent_level(i) == level_in(bytes, address, level)
       and if level.fade_back == 0s or not receiver.is_fading() {
@@ -77,9 +143,24 @@ spec fn shows(receiver: Receiver, fixture: Fixture, address: Int, bytes: [u8]) -
   }
 }
 
-spec fn keeps_up(receiver: Receiver, frame: Passing) -> Bool {
-  receiver.is_in_frame() == frame.is_undecided(receiver.last_slot())
-    and receiver.is_following(frame.bytes, frame.quiet)
+spec fn keeps_up(receiver: Receiver, listener: Listener) -> Bool {
+  place_of(receiver) == listener.place
+    and receiver.is_in_frame() == listener.is_in_frame()
+    and receiver.is_following(listener.frame.bytes, listener.frame.quiet)
+}
+
+// The step that the laws below share: a receiver that has kept up with the line still does after
+// any call, and gives the verdict that's due.
+fn step(call: Call, edit receiver: Receiver, before: ProofOnly<Listener>) -> Report {
+  proved require keeps_up(receiver, before)
+
+  spec after = before.after(call)
+  claim keeps_up(receiver, after) by { cases call }
+  claim (result.frame == :applied) == before.is_completed_by(call) by { cases call }
+  claim reason_in(result) == before.spoiler(call) by { cases call }
+  claim if result.frame == :applied { receiver.has_read(after.frame.bytes) }
+
+  make(call, edit receiver)
 }
 
 // Whatever came before, a frame is applied exactly when it's sound as far as the fixture's last
@@ -88,27 +169,25 @@ spec fn keeps_up(receiver: Receiver, frame: Passing) -> Bool {
 pub fn sound_frames_set_the_levels(
   fixture: Fixture,
   address: Int,
-  events: [Timed],
+  calls: [Call],
 ) -> ProofOnly<Bool> {
   claim if succeeds { result }
 
   var receiver = Receiver.new(fixture, address), is_applied = false
-  spec last_slot = receiver.last_slot()
-  for at, timed in events {
-    invariant receiver.is_for(fixture, address) and receiver.last_slot() == last_slot
-    invariant keeps_up(receiver, passing(events[..at]))
-    invariant is_applied == completes_frame(events[..at], last_slot)
-    invariant if is_applied {
-      shows(receiver, fixture, address, passing(events[..at]).bytes)
-    }
+  spec start = place_of(receiver)
+  for at, call in calls {
+    invariant receiver.is_for(fixture)
+    invariant keeps_up(receiver, listen(calls[..at], start))
+    invariant is_applied == applies_frame(calls[..at], start)
+    invariant if is_applied { shows(receiver, fixture, listen(calls[..at], start)) }
 
-    is_applied = receiver.receive(timed.event, timed.elapsed).frame == :applied
+    is_applied = step(call, edit receiver, proof_only(listen(calls[..at], start))).frame == :applied
   }
 
   proof_only(
-    is_last_slot(fixture, address, last_slot)
-      and is_applied == completes_frame(events, last_slot)
-      and if is_applied { shows(receiver, fixture, address, passing(events).bytes) }
+    start.is_for(fixture, address)
+      and is_applied == applies_frame(calls, start)
+      and if is_applied { shows(receiver, fixture, listen(calls, start)) }
   )
 }
 
@@ -165,14 +244,41 @@ proof fn a_gap_makes_the_next_byte_late(sent: [Timed], heard: [Timed]) {
   }
 }
 
-// The latest sound frame, and the time since it reached the fixture's last channel.
-spec data Look { bytes: [u8], age: Duration }
+// To the line, a change of address is like a tick that takes no time.
+spec fn event_in(call: Call) -> Timed {
+  if call is :receive(timed) { timed } else { Timed { event: :tick, elapsed: 0s } }
+}
 
-spec fn latest_look(events: [Timed], last_slot: Int) -> Look? {
-  last = events.last() else return none
-  if completes_frame(events, last_slot) { return Look { bytes: passing(events).bytes, age: 0s } }
-  before = latest_look(events[..events.size - 1], last_slot) else return none
-  Look { ..before, age: before.age + last.elapsed }
+// A frame that's applied is sound as it was heard, so the law about outages holds however the
+// address changes. If it never does, the laws depend on the line alone.
+pub proof fn changes_of_address_make_no_frames(calls: [Call], heard: [Timed], start: Place) {
+  require heard.size == calls.size and every i in 0..calls.size { heard[i] == event_in(calls[i]) }
+
+  spec now = listen(calls, start)
+  claim if now.frame.is_clean { now.frame == passing(heard) }
+  claim if applies_frame(calls, start) { completes_frame(heard, now.place.last_slot) }
+  claim if (every i in 0..calls.size { calls[i] is :receive(_) }) {
+    now == Listener { place: start, frame: passing(heard) }
+  }
+
+  if calls.size > 0 {
+    changes_of_address_make_no_frames(calls[..calls.size - 1], heard[..heard.size - 1], start)
+  }
+}
+
+// The latest sound frame, the address that it was read at, and the time since it reached the
+// fixture's last channel.
+spec data Look { bytes: [u8], address: Int, age: Duration }
+
+spec fn latest_look(calls: [Call], start: Place) -> Look? {
+  last = calls.last() else return none
+  if applies_frame(calls, start) {
+    now = listen(calls, start)
+    return Look { bytes: now.frame.bytes, address: now.place.address, age: 0s }
+  }
+
+  before = latest_look(calls[..calls.size - 1], start) else return none
+  Look { ..before, age: before.age + last.elapsed() }
 }
 
 spec fn due_signal(latest: Look?, fixture: Fixture) -> Signal {
@@ -181,10 +287,10 @@ spec fn due_signal(latest: Look?, fixture: Fixture) -> Signal {
   if look.age - 250ms <= fixture.loss_delay { :lost } else { :gone }
 }
 
-spec fn due_level(latest: Look?, fixture: Fixture, address: Int, level: Level) -> Int {
+spec fn due_level(latest: Look?, fixture: Fixture, level: Level) -> Int {
   look = latest else return Int(level.home)
   if due_signal(latest, fixture) == :gone and not level.stays_on_loss { return Int(level.home) }
-  level_in(look.bytes, address, level)
+  level_in(look.bytes, look.address, level)
 }
 
 // At every moment, what a caller reads from `signal` follows from the latest sound frame and its
@@ -192,32 +298,32 @@ spec fn due_level(latest: Look?, fixture: Fixture, address: Int, level: Level) -
 pub fn the_light_follows_the_latest_sound_frame(
   fixture: Fixture,
   address: Int,
-  events: [Timed],
+  calls: [Call],
 ) -> ProofOnly<Bool> {
   claim if succeeds { result }
 
   var receiver = Receiver.new(fixture, address)
-  spec last_slot = receiver.last_slot()
-  for at, timed in events {
-    invariant receiver.is_for(fixture, address) and receiver.last_slot() == last_slot
-    invariant keeps_up(receiver, passing(events[..at]))
-    invariant (receiver.signal() == :waiting) == (latest_look(events[..at], last_slot) is none)
-    invariant if latest_look(events[..at], last_slot) is some(look) {
-      receiver.has_kept(look.bytes, look.age)
+  spec start = place_of(receiver)
+  for at, call in calls {
+    invariant receiver.is_for(fixture)
+    invariant keeps_up(receiver, listen(calls[..at], start))
+    invariant (receiver.signal() == :waiting) == (latest_look(calls[..at], start) is none)
+    invariant if latest_look(calls[..at], start) is some(look) {
+      receiver.silence() == look.age and every i, level in fixture.levels {
+        receiver.sent_level(i) == level_in(look.bytes, look.address, level)
+      }
     }
 
-    _ = receiver.receive(timed.event, timed.elapsed)
+    _ = step(call, edit receiver, proof_only(listen(calls[..at], start)))
   }
 
-  spec latest = latest_look(events, last_slot)
+  spec latest = latest_look(calls, start)
   proof_only(
-    is_last_slot(fixture, address, last_slot)
+    start.is_for(fixture, address)
       and receiver.signal() == due_signal(latest, fixture)
       and every i,
     level in fixture.levels {
-      if level.has_no_fades() {
-        receiver.level(i) == due_level(latest, fixture, address, level)
-      }
+      if level.has_no_fades() { receiver.level(i) == due_level(latest, fixture, level) }
     },
   )
 }
@@ -268,21 +374,16 @@ spec fn Fade.after_silence(
   @after(elapsed.micros())
 }
 
-spec fn due_fade(
-  events: [Timed],
-  fixture: Fixture,
-  address: Int,
-  last_slot: Int,
-  level: Level,
-) -> Fade {
-  last = events.last() else return still_at(Int(level.home))
-  earlier = events[..events.size - 1]
-  latest = latest_look(earlier, last_slot)
-  before = due_fade(earlier, fixture, address, last_slot, level)
-  fade = before.after_silence(latest, last.elapsed, fixture, level)
-  if not completes_frame(events, last_slot) { return fade }
-  target = level_in(passing(events).bytes, address, level)
-  if signal_after(latest, last.elapsed, fixture) is :present | :lost {
+spec fn due_fade(calls: [Call], fixture: Fixture, start: Place, level: Level) -> Fade {
+  last = calls.last() else return still_at(Int(level.home))
+  earlier = calls[..calls.size - 1]
+  latest = latest_look(earlier, start)
+  before = due_fade(earlier, fixture, start, level)
+  fade = before.after_silence(latest, last.elapsed(), fixture, level)
+  if not applies_frame(calls, start) { return fade }
+  now = listen(calls, start)
+  target = level_in(now.frame.bytes, now.place.address, level)
+  if signal_after(latest, last.elapsed(), fixture) is :present | :lost {
     return Fade { ..fade, target }
   }
 
@@ -307,43 +408,37 @@ pub fn levels_follow_their_fades(
   fixture: Fixture,
   index: Size,
   address: Int,
-  events: [Timed],
+  calls: [Call],
 ) -> ProofOnly<Bool> {
   proved require index < fixture.levels.size
   claim if succeeds { result }
 
   var receiver = Receiver.new(fixture, address)
-  spec last_slot = receiver.last_slot()
+  spec start = place_of(receiver)
   spec level = fixture.levels[index]
-  for at, timed in events {
-    invariant receiver.is_for(fixture, address) and receiver.last_slot() == last_slot
-    invariant keeps_up(receiver, passing(events[..at]))
-    invariant (receiver.signal() == :waiting) == (latest_look(events[..at], last_slot) is none)
-    invariant if latest_look(events[..at], last_slot) is some(look) {
-      receiver.has_kept(look.bytes, look.age)
-    }
+  for at, call in calls {
+    invariant receiver.is_for(fixture)
+    invariant keeps_up(receiver, listen(calls[..at], start))
+    invariant (receiver.signal() == :waiting) == (latest_look(calls[..at], start) is none)
+    invariant if latest_look(calls[..at], start) is some(look) { receiver.silence() == look.age }
 
-    invariant follows(
-      receiver,
-      index,
-      level,
-      due_fade(events[..at], fixture, address, last_slot, level),
-    )
+    invariant follows(receiver, index, level, due_fade(calls[..at], fixture, start, level))
 
-    // An event does to a fade what a tick would, unless it then applies a frame.
-    spec latest = latest_look(events[..at], last_slot)
-    spec before = due_fade(events[..at], fixture, address, last_slot, level)
-    spec aged = before.after_silence(latest, timed.elapsed, fixture, level)
+    // A call does to a fade what a tick would, unless it then applies a frame.
+    spec latest = latest_look(calls[..at], start)
+    spec before = due_fade(calls[..at], fixture, start, level)
+    spec aged = before.after_silence(latest, call.elapsed(), fixture, level)
     var ticked = copy receiver
-    _ = ticked.receive(:tick, timed.elapsed)
-    prove ticked.signal() == signal_after(latest, timed.elapsed, fixture)
+    _ = ticked.receive(:tick, call.elapsed())
+    prove ticked.signal() == signal_after(latest, call.elapsed(), fixture)
     prove follows(ticked, index, level, aged)
     prove ticked.level(index) == aged.value()
-    report = receiver.receive(timed.event, timed.elapsed)
-    prove (report.frame == :applied) == completes_frame(events[..at + 1], last_slot)
+    report = step(call, edit receiver, proof_only(listen(calls[..at], start)))
+    spec now = listen(calls[..at + 1], start)
+    prove (report.frame == :applied) == applies_frame(calls[..at + 1], start)
     prove if report.frame != :applied { follows(receiver, index, level, aged) }
     prove if report.frame == :applied {
-      receiver.sent_level(index) == level_in(passing(events[..at + 1]).bytes, address, level)
+      receiver.sent_level(index) == level_in(now.frame.bytes, now.place.address, level)
     }
 
     prove if report.frame == :applied and ticked.signal() is :present | :lost {
@@ -355,9 +450,9 @@ pub fn levels_follow_their_fades(
     }
   }
 
-  spec fade = due_fade(events, fixture, address, last_slot, level)
+  spec fade = due_fade(calls, fixture, start, level)
   proof_only(
-    is_last_slot(fixture, address, last_slot)
+    start.is_for(fixture, address)
       and receiver.level(index) == fade.value()
       and if fade.is_running() { receiver.is_fading() }
   )
@@ -449,36 +544,46 @@ pub fn no_fade_runs_without_a_time(
 
 spec fn is_break(timed: Timed) -> Bool { timed.event is :low(length) and 200us <= length <= 1ms }
 
-// Why the latest event spoils a frame that was sound until then, if it does.
-spec fn spoiler(events: [Timed], last_slot: Int) -> Reason? {
-  last = events.last() else return none
-  if not passing(events[..events.size - 1]).is_undecided(last_slot) { return none }
-  frame = passing(events)
-  match last.event {
+spec fn brings_break(call: Call) -> Bool { call is :receive(timed) and is_break(timed) }
+
+// Why this call spoils a frame that was sound until then, if it does.
+spec fn Listener.spoiler(self, call: Call) -> Reason? {
+  if not @is_in_frame() { return none }
+  frame = @after(call).frame
+  :receive(timed) = call else return if frame.is_clean { none } else { some(:address_changed) }
+  match timed.event {
     :tick => none
     :error => some(:line_error)
-    :low(_) => if is_break(last) { some(:too_short) } else { some(:line_error) }
+    :low(_) => if is_break(timed) { some(:too_short) } else { some(:line_error) }
     :byte(_) if not frame.is_clean => some(:mistimed)
     :byte(value) => if frame.is_sound() { none } else { some(:other_type(value)) }
   }
 }
 
-// Whatever came before, a frame is reported as skipped by the first event that spoils it, with the
+spec fn spoiler(calls: [Call], start: Place) -> Reason? {
+  last = calls.last() else return none
+  listen(calls[..calls.size - 1], start).spoiler(last)
+}
+
+fn reason_in(report: Report) -> Reason? {
+  if report.frame is some(:skipped(why)) { why } else { none }
+}
+
+// Whatever came before, a frame is reported as skipped by the first call that spoils it, with the
 // right reason, and at no other time.
-pub fn skipped_frames_say_why(fixture: Fixture, address: Int, events: [Timed]) -> ProofOnly<Bool> {
+pub fn skipped_frames_say_why(fixture: Fixture, address: Int, calls: [Call]) -> ProofOnly<Bool> {
   claim if succeeds { result }
 
   var receiver = Receiver.new(fixture, address), reason: Reason? = none
-  spec last_slot = receiver.last_slot()
-  for at, timed in events {
-    invariant receiver.last_slot() == last_slot and keeps_up(receiver, passing(events[..at]))
-    invariant reason == spoiler(events[..at], last_slot)
+  spec start = place_of(receiver)
+  for at, call in calls {
+    invariant keeps_up(receiver, listen(calls[..at], start))
+    invariant reason == spoiler(calls[..at], start)
 
-    report = receiver.receive(timed.event, timed.elapsed)
-    reason = if report.frame is some(:skipped(why)) { why } else { none }
+    reason = reason_in(step(call, edit receiver, proof_only(listen(calls[..at], start))))
   }
 
-  proof_only(is_last_slot(fixture, address, last_slot) and reason == spoiler(events, last_slot))
+  proof_only(start.is_for(fixture, address) and reason == spoiler(calls, start))
 }
 
 // No frame goes without a verdict, or gets two. There are never more verdicts than breaks, and when
@@ -486,24 +591,26 @@ pub fn skipped_frames_say_why(fixture: Fixture, address: Int, events: [Timed]) -
 pub fn each_frame_gets_one_verdict(
   fixture: Fixture,
   address: Int,
-  events: [Timed],
+  calls: [Call],
 ) -> ProofOnly<Bool> {
   claim if succeeds { result }
 
   var receiver = Receiver.new(fixture, address)
+  spec start = place_of(receiver)
   spec var verdicts = 0
-  for at, timed in events {
-    invariant keeps_up(receiver, passing(events[..at]))
-    invariant events[..at].count(is_break) == verdicts + if receiver.is_in_frame() { 1 } else { 0 }
+  for at, call in calls {
+    invariant keeps_up(receiver, listen(calls[..at], start))
+    invariant calls[..at].count(brings_break)
+      == verdicts + if receiver.is_in_frame() { 1 } else { 0 }
 
-    report = receiver.receive(timed.event, timed.elapsed)
+    report = step(call, edit receiver, proof_only(listen(calls[..at], start)))
     spec verdicts += if report.frame is none { 0 } else { 1 }
   }
 
-  spec breaks = events.count(is_break)
+  spec breaks = calls.count(brings_break)
   proof_only(
     verdicts <= breaks
-      and if events.last() is some(last) and is_break(last) { verdicts == breaks - 1 }
+      and if calls.last() is some(last) and brings_break(last) { verdicts == breaks - 1 }
   )
 }
 
@@ -513,7 +620,7 @@ pub fn each_frame_gets_one_verdict(
 pub fn other_bytes_leave_no_trace(
   fixture: Fixture,
   address: Int,
-  events: [Timed],
+  calls: [Call],
   elapsed: Span,
   value: u8,
   other_value: u8,
@@ -521,23 +628,24 @@ pub fn other_bytes_leave_no_trace(
   claim if succeeds { result }
 
   var receiver = Receiver.new(fixture, address)
-  for at, timed in events {
-    invariant receiver.only_watches(fixture, address) and keeps_up(receiver, passing(events[..at]))
+  spec start = place_of(receiver)
+  for at, call in calls {
+    invariant receiver.has_map_of(fixture) and keeps_up(receiver, listen(calls[..at], start))
 
-    _ = receiver.receive(timed.event, timed.elapsed)
+    _ = step(call, edit receiver, proof_only(listen(calls[..at], start)))
   }
 
   var twin = copy receiver
   _ = receiver.receive(:byte(value), elapsed)
   _ = twin.receive(:byte(other_value), elapsed)
 
-  spec frame = passing(events)
-  spec slot = frame.bytes.size
-  spec matters = frame.is_sound()
+  spec now = listen(calls, start)
+  spec slot = now.frame.bytes.size
+  spec matters = now.frame.is_sound()
     and if slot == 0 {
       (value == 0) != (other_value == 0)
     } else {
-      fixture.has_channel(slot - address + 1)
+      fixture.has_channel(slot - now.place.address + 1)
     }
 
   proof_only(matters or identical(receiver, twin))
@@ -545,7 +653,8 @@ pub fn other_bytes_leave_no_trace(
 
 // What an onlooker with a clock knows about one command. Times are microseconds from power-up.
 spec data Onlooker {
-  // Two sound frames in a row have had other values, since power-up and since it last fired.
+  // Two sound frames in a row have had other values, since power-up, a change of address or a
+  // firing.
   is_let_go: Bool,
   is_away: Bool,    // The latest sound frame had another value.
   is_held: Bool,    // The latest sound frame had its value.
@@ -563,6 +672,11 @@ spec fn at_power_up() -> Onlooker {
     last_frame_at: 0,
     is_due: false,
   }
+}
+
+// It's as at power-up, since the latest frame's time only counts during a hold.
+spec fn Onlooker.after_move(self) -> Onlooker {
+  Onlooker { ..at_power_up(), last_frame_at: @last_frame_at }
 }
 
 spec fn are_all_for(values: [u8], command: Command) -> Bool {
@@ -590,22 +704,22 @@ spec fn Onlooker.after_frame(
 
 // In any history of up to 30,000 years, a command fires exactly when its value has been in every
 // sound frame for the full time, with no signal loss and no other value in a short frame, and it
-// has been let go since power-up and since it last fired. What any other skipped frame carried
-// counts for nothing, either way.
+// has been let go since power-up, since the address last changed and since it last fired. What any
+// other skipped frame carried counts for nothing, either way.
 pub fn commands_fire_once_when_held(
   fixture: Fixture,
   given: Control,
   index: Size,
   address: Int,
-  events: [Timed],
+  calls: [Call],
 ) -> ProofOnly<Bool> {
   proved require fixture.control == given and index < given.commands.size
   claim if succeeds { result }
 
   var receiver = Receiver.new(fixture, address)
-  spec last_slot = receiver.last_slot()
+  spec start = place_of(receiver)
   spec command = given.commands[index]
-  spec slot = address + given.channel - 1
+  spec var slot = address + given.channel - 1
   spec var now = 0  // A Duration stops at 1 << 60, so the law does too.
   spec var heard_at = 0
   spec var last_heard_at = 0
@@ -613,9 +727,10 @@ pub fn commands_fire_once_when_held(
   spec var agrees = true
   spec var onlooker = at_power_up()
 
-  for at, timed in events {
-    invariant keeps_up(receiver, passing(events[..at]))
-    invariant receiver.has_control(slot, given.commands) and receiver.last_slot() == last_slot
+  for at, call in calls {
+    invariant keeps_up(receiver, listen(calls[..at], start))
+    invariant receiver.has_control(slot, given.commands)
+      and slot == receiver.address + given.channel - 1
     invariant 0 <= onlooker.held_since <= last_heard_at <= onlooker.last_frame_at <= now
     invariant if now < 1 << 60 {
       agrees
@@ -629,17 +744,24 @@ pub fn commands_fire_once_when_held(
         )
     }
 
-    invariant if receiver.is_in_frame() and passing(events[..at]).bytes.size > slot {
+    invariant if receiver.is_in_frame() and listen(calls[..at], start).frame.bytes.size > slot {
       onlooker.last_frame_at <= heard_at <= now
         and if now < 1 << 60 {
-          receiver.has_heard(passing(events[..at]).bytes[slot], heard_at - onlooker.last_frame_at)
+          receiver.has_heard(
+            listen(calls[..at], start).frame.bytes[slot],
+            heard_at - onlooker.last_frame_at,
+          )
         }
     }
 
-    report = receiver.receive(timed.event, timed.elapsed)
-    spec frame = passing(events[..at + 1])
-    spec now += timed.elapsed.micros()
-    spec heard_at = if timed.event is :byte(_) and frame.bytes.size == slot + 1 {
+    report = step(call, edit receiver, proof_only(listen(calls[..at], start)))
+    spec before = listen(calls[..at], start)
+    spec after = listen(calls[..at + 1], start)
+    spec slot = after.place.address + given.channel - 1
+    spec now += call.elapsed().micros()
+    spec heard_at = if call is :receive(timed)
+        and timed.event is :byte(_)
+        and after.frame.bytes.size == slot + 1 {
       now
     } else {
       heard_at
@@ -647,16 +769,17 @@ pub fn commands_fire_once_when_held(
 
     spec is_applied = report.frame == :applied
     spec onlooker = if is_applied {
-      onlooker.after_frame(command, short_values, frame.bytes[slot], heard_at, now)
+      onlooker.after_frame(command, short_values, after.frame.bytes[slot], heard_at, now)
+    } else if after.place != before.place {
+      onlooker.after_move()
     } else {
       onlooker
     }
 
-    spec before = passing(events[..at])
     spec short_values = if is_applied {
       []
-    } else if is_break(timed) and before.is_undecided(last_slot) and before.bytes.size > slot {
-      short_values + [before.bytes[slot]]
+    } else if brings_break(call) and before.is_in_frame() and before.frame.bytes.size > slot {
+      short_values + [before.frame.bytes[slot]]
     } else {
       short_values
     }
@@ -665,12 +788,12 @@ pub fn commands_fire_once_when_held(
     spec agrees = agrees and (report.command == index) == (is_applied and onlooker.is_due)
   }
 
-  proof_only(is_last_slot(fixture, address, last_slot) and if now < 1 << 60 { agrees })
+  proof_only(start.is_for(fixture, address) and if now < 1 << 60 { agrees })
 }
 
 // The law above has the receiver agree with the onlooker. The next three show that the onlooker's
 // rule does no harm, and speak only of what was seen: each sound frame, and the short ones that
-// led up to it.
+// led up to it, since power-up or the latest change of address.
 pub spec data Seen { short_values: [u8], value: u8, heard_at: Int, complete_at: Int }
 
 spec fn Seen.is_for(self, command: Command) -> Bool { command.low <= @value <= command.high }
@@ -717,7 +840,8 @@ proof fn hold_has_a_start(frames: [Seen], command: Command) {
 
 // A fader that's left on reset can't fire it again, however long it's there, and whatever happens
 // to the signal. Any number of sound frames may have any wrong value, if no two are in a row. The
-// first `since` frames end with a reset, or are none if the firmware restarted.
+// first `since` frames end with a reset, or are none if the firmware restarted or the address
+// changed.
 pub proof fn no_command_repeats(frames: [Seen], since: Int, command: Command) {
   require 0 <= since < frames.size
   require since == 0 or watch(frames[..since], command).is_due
