@@ -41,13 +41,16 @@ pulled cable. Build it with `stet build demo/main.stet -o tmp/demo`.
 |-|-|
 | `Receiver.new(fixture, address)` | Fails with a `BadFixture` if the address is outside the 512 slots or puts a channel past them, the map is empty or uses a channel twice, a one-byte level's `home` is over 255, a fade time isn't a whole number of milliseconds up to 10 minutes, or a command's range is empty or overlaps another. |
 | `receive(event, elapsed)` | Takes `:byte(value)`, `:low(length)`, `:error` or `:tick`, and the time since the previous call, which can't be negative. Send ticks while the line is quiet, or a lost signal goes unnoticed and a fade stands still. |
+| `set_address(address)` | Moves all the fixture's channels, between any two events. Fails with the `BadFixture` that `new` would give for this address. |
+| `address` | The address that the receiver has now. |
 | `level(index)` | A level's value, by its place in the fixture's list: up to 255, or 65,535 with a fine channel. |
 | `signal()` | `:waiting`, `:present`, `:lost` or `:gone`. |
 | `is_fading()` | Whether any level's fade is still running. |
 
 `receive` returns a `Report`: a frame's verdict (applied, or why it was skipped), a change of signal,
 the index of a command that fired, and whether a fade took a step. Read the levels once after `new`,
-and again whenever a report's `has_new_levels()` is true.
+and again whenever a report's `has_new_levels()` is true. `set_address` returns a `Report` too, which
+is empty unless the change skipped a frame.
 
 ## The line
 
@@ -90,33 +93,57 @@ until `signal()` is `:gone` and `is_fading()` is false.
 the first one in its range, if every sound frame between was in that range too. Signal loss restarts
 the hold, and so does one sound or short frame whose control byte is outside the range.
 
-**Letting go.** A command can't fire again, or at all after power-up, until two sound frames in a row
-have had values outside its range. It then stays let go until it fires. The two values needn't be the
-same, and a skipped frame or a loss of signal between them neither counts nor breaks the row. Each
-command is judged by itself: a value in another's range counts as one of the two, and starts that
-other command's hold at once, if it has itself been let go.
+**Letting go.** A command can't fire again, or at all after power-up or a change of address, until
+two sound frames in a row have had values outside its range. It then stays let go until it fires. The
+two values needn't be the same, and a skipped frame or a loss of signal between them neither counts
+nor breaks the row. Each command is judged by itself: a value in another's range counts as one of the
+two, and starts that other command's hold at once, if it has itself been let go.
 
 So one stray frame can't repeat a reset. The limit is that two wrong sound frames in a row still pass
 for letting go, and a desk that lets go for only one frame gets no second reset.
 
+**Changing the address.** Call `set_address` as often as you like, as for each press of a button:
+
+```stet
+report = receiver.set_address(receiver.address + 1)
+```
+
+It takes effect at once, and the next frame that's applied sets the levels from the new address. The
+call moves no clock, allocates nothing and changes no level. The signal keeps its state, no fade
+starts, and one that's running carries on. A refused address changes nothing, and nor does the one
+that the receiver already has. After any other:
+
+- **A frame that's under way** is read at the new address, if none of the channels there has passed.
+  Otherwise it no longer counts as sound or short, and the call reports it as
+  `:skipped(:address_changed)`. So if that happens to every frame for over 250 ms, the signal is
+  lost. A frame that already has its verdict isn't read again.
+- **Commands start as at power-up.** A hold doesn't carry over, and each command has to be let go at
+  the new address before it can fire. So stepping onto a slot that has the reset value fires nothing,
+  and nor does stepping away from a held reset and back.
+
 **Cost.** A receiver's memory is in proportion to its own channels, and is allocated by `new`. An
 event takes 2 to 5 ns on a desktop processor, as measured by bench/main.stet over an hour of full
 frames, and ten minutes of a fade. A fading level is worked out when you read it, so only the byte
-that starts a fade back visits every level.
+that starts a fade back visits every level. A change of address visits every channel, and takes about
+0.25 us for 511 of them.
 
 ## What's proved
 
 - `Receiver.new` accepts every fixture that keeps the rules above, and no other. The reason that it
   gives for a refusal is true, though a fixture may have other faults too.
-- No series of events can make `receive` panic or hang. The compiler also checks that it never
-  allocates, in a native build of this package.
+- `set_address` refuses an address just when `new` would, and for the same reason. A refused address,
+  or the same one, leaves no trace in the receiver.
+- A change of address changes no level and fires no command. Until a frame is applied, the levels,
+  the fades and the signal do just what they would in silence.
+- No series of calls can make `receive` or `set_address` panic or hang. The compiler also checks that
+  they never allocate, in a native build of this package.
 - Whatever came before, a frame is applied exactly when it's sound. Every level, or its target if
   it's fading back, then has the value of its own slots in the bytes since the latest break, so a
   two-byte level is never mixed.
 - If a desk keeps to the limits, any of its bytes and breaks may go missing whole, and that can't mix
   two of its frames or shift a slot, even if the UART reports nothing.
 - Each frame gets exactly one verdict, by the next break at the latest. A skipped frame is reported
-  by the first event that spoils it, with the right reason.
+  by the first event or change of address that spoils it, with the right reason.
 - An event that doesn't apply a frame fires no command, and does just what a tick would to the levels.
   So a frame with a line error before the last channel does no more to them than silence.
 - Only the fixture's own channels are stored. The value of any other byte leaves no trace in the
@@ -134,14 +161,16 @@ that starts a fade back visits every level.
 - Each change of signal is reported, and no level changes unless `has_new_levels()` is true.
 - A command fires exactly when the rule above says: never before its value has been in every sound
   frame for the full time, with no other value in a short one, and never again until it has been let
-  go, even across signal loss or a restart. Only the commands in the fixture's list ever fire.
+  go, even across signal loss or a restart. After a change of address, it has to be let go and held
+  afresh. Only the commands in the fixture's list ever fire.
 - While the desk holds a command, wrong values in sound frames can't make it fire a second time, or
   after a restart, so long as no two of those frames are in a row.
-- Whatever came before, if the desk lets go for two sound frames and then keeps an unbroken hold,
-  the command fires on the first sound frame that makes up the full time, and on no other.
+- Whatever came before, if the desk lets go for two sound frames and then keeps an unbroken hold, all
+  with no change of address, the command fires on the first sound frame that makes up the full time,
+  and on no other.
 
 The laws about whole histories are in proved.stet, and cover every fixture that `Receiver.new`
-accepts.
+accepts, with any changes of address between the events.
 
 ## Where the proofs stop
 
@@ -171,8 +200,8 @@ accepts.
   100 bytes a level, wherever their channels are, and a whole receiver for one level takes under 512.
 
 The whole receiver is also compared with a plain model, on long runs of damaged frames, with and
-without fades. That an ordinary byte costs the same for any number of levels is only measured, by
-bench/main.stet.
+without fades and changes of address. That an ordinary byte costs the same for any number of levels
+is only measured, by bench/main.stet.
 
 ## What's checked at run time
 
