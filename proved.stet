@@ -306,7 +306,6 @@ pub fn the_light_follows_the_latest_sound_frame(
   spec start = place_of(receiver)
   for at, call in calls {
     invariant receiver.is_for(fixture)
-    invariant keeps_up(receiver, listen(calls[..at], start))
     invariant (receiver.signal() == :waiting) == (latest_look(calls[..at], start) is none)
     invariant if latest_look(calls[..at], start) is some(look) {
       receiver.silence() == look.age and every i, level in fixture.levels {
@@ -577,7 +576,6 @@ pub fn skipped_frames_say_why(fixture: Fixture, address: Int, calls: [Call]) -> 
   var receiver = Receiver.new(fixture, address), reason: Reason? = none
   spec start = place_of(receiver)
   for at, call in calls {
-    invariant keeps_up(receiver, listen(calls[..at], start))
     invariant reason == spoiler(calls[..at], start)
 
     reason = reason_in(step(call, edit receiver, proof_only(listen(calls[..at], start))))
@@ -599,7 +597,6 @@ pub fn each_frame_gets_one_verdict(
   spec start = place_of(receiver)
   spec var verdicts = 0
   for at, call in calls {
-    invariant keeps_up(receiver, listen(calls[..at], start))
     invariant calls[..at].count(brings_break)
       == verdicts + if receiver.is_in_frame() { 1 } else { 0 }
 
