@@ -501,9 +501,20 @@ fn play_to_both(edit a: Receiver, edit b: Receiver, calls: [Call]) {
   for call in calls {
     invariant a.acts_like(b)
 
-    _ = make(call, edit a)
-    _ = make(call, edit b)
+    make_of_both(call, edit a, edit b)
   }
+}
+
+fn make_of_both(call: Call, edit a: Receiver, edit b: Receiver) {
+  proved require a.acts_like(b)
+  claim a.acts_like(b)
+
+  _ = make(call, edit a)
+  _ = make(call, edit b)
+
+  // The same address moves both sets of slots alike. Without this, the proof takes a long search.
+  prove a.address == b.address
+  prove if call is :set_address(_) { a.acts_like(b) }
 }
 
 // Until a frame is applied, whatever is on the line does just what silence would to the levels, the
