@@ -40,8 +40,8 @@ pulled cable. Build it with `stet build demo/main.stet -o tmp/demo`.
 | Call | What it does |
 |-|-|
 | `Receiver.new(fixture, address)` | Fails with a `BadFixture` if the address is outside the 512 slots or puts a channel past them, the map is empty or uses a channel twice, a one-byte level's `home` is over 255, a fade time isn't a whole number of milliseconds up to 10 minutes, or a command's range is empty or overlaps another. |
-| `receive(event, elapsed)` | Takes `:byte(value)`, `:low(length)`, `:error` or `:tick`, and the time since the previous call, which can't be negative. Send ticks while the line is quiet, or a lost signal goes unnoticed and a fade stands still. |
-| `set_address(address)` | Moves all the fixture's channels, between any two events. Fails with the `BadFixture` that `new` would give for this address. |
+| `receive(event, elapsed)` | Takes `:byte(value)`, `:low(length)`, `:error` or `:tick`, and the time since the previous event, which can't be negative. Send ticks while the line is quiet, or a lost signal goes unnoticed and a fade stands still. |
+| `set_address(address)` | Moves all the fixture's channels, between any two events. It isn't an event, so it doesn't restart `elapsed`. Fails with the `BadFixture` that `new` would give for this address. |
 | `address` | The address that the receiver has now. |
 | `level(index)` | A level's value, by its place in the fixture's list: up to 255, or 65,535 with a fine channel. |
 | `signal()` | `:waiting`, `:present`, `:lost` or `:gone`. |

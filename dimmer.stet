@@ -190,7 +190,7 @@ pub fn Receiver.set_address(edit self, address: Int) -> Report fails BadFixture 
   if is_too_late { Report { frame: :skipped(:address_changed) } } else { Report {} }
 }
 
-// Takes the next event on the line, and the time since the previous call. Only this moves
+// Takes the next event on the line, and the time since the previous one. Only this moves
 // the receiver's clock, so send ticks while the line is quiet.
 pub fn Receiver.receive(edit self, event: Event, elapsed: Span) -> Report {
   claim never allocates
