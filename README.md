@@ -115,8 +115,8 @@ that the receiver already has. After any other:
 
 - **A frame that's under way** is read at the new address, if none of the channels there has passed.
   Otherwise it no longer counts as sound or short, and the call reports it as
-  `:skipped(:address_changed)`. So if that happens to every frame for over 250 ms, the signal is
-  lost. A frame that already has its verdict isn't read again.
+  `:skipped(:address_changed)`. That can lose the signal, as "Where the proofs stop" explains. A frame
+  that already has its verdict isn't read again.
 - **Commands start as at power-up.** A hold doesn't carry over, and each command has to be let go at
   the new address before it can fire. So stepping onto a slot that has the reset value fires nothing,
   and nor does stepping away from a held reset and back.
@@ -132,14 +132,14 @@ that starts a fade back visits every level. A change of address visits every cha
 - `Receiver.new` accepts every fixture that keeps the rules above, and no other. The reason that it
   gives for a refusal is true, though a fixture may have other faults too.
 - `set_address` refuses an address just when `new` would, and for the same reason. A refused address,
-  or the same one, leaves no trace in the receiver.
-- A change of address changes no level and fires no command. Until a frame is applied, the levels,
-  the fades and the signal do just what they would in silence.
-- No series of calls can make `receive` or `set_address` panic or hang. The compiler also checks that
-  they never allocate, in a native build of this package.
-- Whatever came before, a frame is applied exactly when it's sound. Every level, or its target if
-  it's fading back, then has the value of its own slots in the bytes since the latest break, so a
-  two-byte level is never mixed.
+  or the one that it already has, changes nothing.
+- The call to `set_address` changes no level and fires no command. Until the next frame is applied,
+  the levels, the fades and the signal do just what they would in silence.
+- No series of calls can make `receive` or `set_address` panic or hang, if `elapsed` is never
+  negative. The compiler also checks that they never allocate, in a native build of this package.
+- A frame is applied exactly when it's sound and no change of address has skipped it. Every level, or
+  its target if it's fading back, then comes from its own slots in that frame, so a two-byte level is
+  never mixed.
 - If a desk keeps to the limits, any of its bytes and breaks may go missing whole, and that can't mix
   two of its frames or shift a slot, even if the UART reports nothing.
 - Each frame gets exactly one verdict, by the next break at the latest. A skipped frame is reported
@@ -148,45 +148,53 @@ that starts a fade back visits every level. A change of address visits every cha
   So a frame with a line error before the last channel does no more to them than silence.
 - Only the fixture's own channels are stored. The value of any other byte leaves no trace in the
   receiver, apart from whether a type byte was 0.
-- At every moment, the signal, and each level with no fade times, are just what the latest sound frame
-  and its age call for. So the signal is `:lost` and `:gone` at exactly the times given above, and
-  the next sound frame brings it back. Time only passes when you call `receive`.
+- The signal is `:lost` and `:gone` at exactly the times given above, and the next sound frame brings
+  it back. A level with no fade times has its value from the latest sound frame until the signal is
+  gone, and then goes home unless it `stays_on_loss`.
 - Every level starts at home, and at every moment is just where the rules for fades put it.
   `is_fading()` is true while its fade runs.
 - A fading level is between its start and its target. While the target is steady, it never turns
   back, and it's there when the time is up.
-- An extra tick changes no level at any later call.
+- An extra tick before an event makes no difference to the levels at that event, or after it.
 - With no fade times, no fade ever runs, and `has_new_levels()` is true just when a frame is applied
   or the signal becomes `:gone`.
-- Each change of signal is reported, and no level changes unless `has_new_levels()` is true.
-- A command fires exactly when the rule above says: never before its value has been in every sound
-  frame for the full time, with no other value in a short one, and never again until it has been let
-  go, even across signal loss or a restart. After a change of address, it has to be let go and held
-  afresh. Only the commands in the fixture's list ever fire.
+- No level changes unless `has_new_levels()` is true.
+- A call reports the signal's state just when it differs from the state before the call.
+- A command fires exactly when the rules above say. It never fires before its value has been in every
+  sound frame for the full time, with no other value in a short one. It has to be let go before it
+  fires again, even across signal loss, and after a restart or a change of address. Only the commands
+  in the fixture's list ever fire.
 - While the desk holds a command, wrong values in sound frames can't make it fire a second time, or
   after a restart, so long as no two of those frames are in a row.
 - Whatever came before, if the desk lets go for two sound frames and then keeps an unbroken hold, all
   with no change of address, the command fires on the first sound frame that makes up the full time,
   and on no other.
 
-The laws about whole histories are in proved.stet, and cover every fixture that `Receiver.new`
-accepts, with any changes of address between the events.
+The proofs cover every fixture that `Receiver.new` accepts, with any changes of address between the
+events. Those about a series of calls are in proved.stet.
 
 ## Where the proofs stop
 
+- **A frame that a change of address skips counts as silence.** So changes can lose the signal, and
+  then send the levels home, while the desk is still sending. With a `loss_delay` of 0s and a frame
+  every 200 ms, one badly timed change is enough. With the default delay, the levels go home once no
+  frame has been applied for 2.25 s.
+- **Time only passes when you call `receive`, and a report gives only the state that the call ends
+  in.** The signal can go from `:present` to `:gone` with no report of `:lost`. A loss that starts and
+  ends within one call isn't reported at all, though it restarts a hold, and can start a fade back.
 - **A hold is judged by sound and short frames alone.** Nothing is proved about what else was on the
   wire, and sound frames can be 250 ms apart. Say that a frame comes every 25 ms, and every eighth is
   sound and has the reset value. The reset fires, even if the other seven had 0 on the control
   channel before a line error or a mistimed byte spoiled them.
-- The law about when commands fire covers 30,000 years of running.
-- The laws take the events and their times as given. A flipped bit that the UART doesn't report is
+- The proof of when commands fire covers 30,000 years of running.
+- The proofs take the events and their times as given. A flipped bit that the UART doesn't report is
   applied. On the control channel, one such frame can restart a hold, or fire another command whose
-  `hold` is 0s. Two in a row can pass for letting go, and a reset that the desk is still holding then
-  fires again after another full hold.
-- The law about outages is for a cable with no other fault, and leaves out a byte or a break that's
-  only partly lost. A short circuit as long as a break, then an outage, and then a 0 at the right
-  time look just like the start of a frame. The levels and the control byte would come from the wrong
-  slots.
+  `hold` is 0s. Two in a row can pass for letting go, even with skipped frames or a loss of signal
+  between them. A reset that the desk is still holding then fires again after another full hold.
+- The proof about missing bytes and breaks is for a cable with no other fault, and leaves out one
+  that's only partly lost. A short circuit as long as a break, then an outage, and then a 0 at the
+  right time look just like the start of a frame. The levels and the control byte would come from the
+  wrong slots.
 
 ## What's only tested
 
