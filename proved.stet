@@ -327,6 +327,80 @@ pub fn the_light_follows_the_latest_sound_frame(
   )
 }
 
+// How far a healthy desk has got with its frame. It sends full, faultless level frames, whose
+// breaks end at most 200 ms apart.
+data Desk {
+  bytes: Int,   // The type byte and 512 slots make a full frame.
+  quiet: Span,  // The time since the break or the latest byte.
+  since_break: Span,
+} where 0 <= bytes <= 513
+
+// It's held to nothing until its next break, except that the break comes in time.
+const between_frames = Desk { bytes: 513, quiet: 0s, since_break: 0s }
+
+// Returns none if the desk isn't healthy after all.
+fn Desk.after(self, call: Call) -> Desk? {
+  :receive(timed) = call else return self
+  (quiet, since_break) = (@quiet + timed.elapsed, @since_break + timed.elapsed)
+  (earliest, latest) = if @bytes == 0 { (120us, 150us) } else { (40us, 70us) }
+  is_full = @bytes == 513
+  if since_break > 200ms or (quiet > latest and not is_full) { return none }
+  match timed.event {
+    :low(length) if is_full and 200us <= length <= 1ms => Desk {
+      bytes: 0,
+      quiet: 0s,
+      since_break: 0s,
+    }
+    :low(_) => none
+    :byte(value) if not is_full and quiet >= earliest and (@bytes > 0 or value == 0) => Desk {
+      bytes: @bytes + 1,
+      quiet: 0s,
+      since_break,
+    }
+    :byte(_) | :error if not is_full => none
+    else => Desk { ..self, quiet, since_break }
+  }
+}
+
+// Whether the frame that's still to count for the signal is the desk's, and is on schedule.
+spec fn Desk.is_sending(self, frame: Passing) -> Bool {
+  @bytes == frame.bytes.size <= 512
+    and @quiet == frame.quiet <= 150us
+    and @since_break.micros() <= @quiet.micros() + if @bytes == 0 { 0 } else { 80 + 70 * @bytes }
+}
+
+// From any frame that's applied, and for as long as the desk then stays healthy, the signal is
+// present, however the address changes.
+pub fn changes_of_address_lose_no_signal(
+  fixture: Fixture,
+  address: Int,
+  calls: [Call],
+) -> ProofOnly<Bool> {
+  claim if succeeds { result }
+
+  var receiver = Receiver.new(fixture, address), healthy: Desk? = none
+  spec start = place_of(receiver)
+  for at, call in calls {
+    invariant keeps_up(receiver, listen(calls[..at], start))
+    invariant if healthy is some(desk) {
+      now = listen(calls[..at], start)
+      receiver.signal() == :present
+        and desk.since_break <= 200ms
+        and if now.is_in_frame() {
+          desk.is_sending(now.frame) and receiver.silence() <= 200ms + desk.since_break
+        } else {
+          receiver.silence() <= desk.since_break
+        }
+    }
+
+    report = step(call, edit receiver, proof_only(listen(calls[..at], start)))
+    if healthy is some(desk) { healthy = desk.after(call) }
+    if healthy is none and report.frame == :applied { healthy = between_frames }
+  }
+
+  proof_only(healthy is none or receiver.signal() == :present)
+}
+
 // A level's latest fade. Its length is in milliseconds, and its age is in microseconds.
 pub spec data Fade { start: Int, target: Int, length: Int, age: Int }
 

@@ -30,6 +30,8 @@ type Model {
   address: Int,
   now: Duration = 0s,
   since_low: List<Heard> = [],
+  is_skipped: Bool = false,      // A change of address has skipped the frame in since_low.
+  counted_at: Duration? = none,  // When a frame last counted for the signal.
   frames: List<Frame> = [],
   frames_before_move: Size = 0,  // How many of those came before the latest change of address.
   // Each comes with the number of sound frames before it.
@@ -46,7 +48,7 @@ fn Model.new(fixture: Fixture, address: Int) -> Model {
 fn Model.wait(edit self, elapsed: Duration) {
   @has_fade_step = false
   until = @now + elapsed
-  goes_at = @frames.last().map(frame => frame.end() + 250ms + @fixture.loss_delay)
+  goes_at = @counted_at.map(at => at + 250ms + @fixture.loss_delay)
   if goes_at is some(moment) and @now <= moment < until {
     @run_to(moment)
     for i in 0..@motions.size {
@@ -89,19 +91,32 @@ fn Model.receive(edit self, timed: Timed) -> Bool {
   if timed.event == :tick { return false }
   if timed.event is :low(length) {
     is_cut_short = 200us <= length <= 1ms and @since_low.size < @last_slot() + 2
-    if is_cut_short and clean_frame(@since_low, @address) is some(short) {
+    if is_cut_short and not @is_skipped and clean_frame(@since_low, @address) is some(short) {
       @short_frames.push((@frames.size, short))
     }
 
     @since_low.clear()
+    @is_skipped = false
   }
 
   @since_low.push(Heard { event: timed.event, at: @now })
+  if @is_skipped {
+    if @since_low.size >= @last_slot() + 2 { @count_skipped_frame() }
+    return false
+  }
+
   if @since_low.size != @last_slot() + 2 { return false }
   frame = clean_frame(@since_low, @address) else return false
   if @signal() is :waiting | :gone { @fade_back() }
   @frames.push(frame)
+  @counted_at = @now
   true
+}
+
+fn Model.count_skipped_frame(edit self) {
+  is_clean = clean_frame(@since_low, @address) is not none
+  if is_clean and @signal() is :present | :lost { @counted_at = @now }
+  @since_low.clear()
 }
 
 // Returns whether that skipped a frame.
@@ -110,10 +125,10 @@ fn Model.set_address(edit self, address: Int) -> Bool {
   has_verdict = @since_low.size >= @last_slot() + 2
   @address = address
   @frames_before_move = @frames.size
-  has_missed_a_channel = @since_low.size >= @first_slot() + 2
-  is_clean = clean_frame(@since_low, address) is not none
-  if has_verdict or has_missed_a_channel { @since_low.clear() }
-  is_clean and has_missed_a_channel and not has_verdict
+  if @is_skipped { return false }
+  if has_verdict { @since_low.clear() }
+  @is_skipped = @since_low.size >= @first_slot() + 2
+  @is_skipped and clean_frame(@since_low, address) is not none
 }
 
 fn Model.first_slot(self) -> Int {
@@ -145,8 +160,8 @@ fn clean_frame(heard: [Heard], address: Int) -> Frame? {
 }
 
 fn Model.signal(self) -> Signal {
-  frame = @frames.last() else return :waiting
-  silence = @now - frame.end()
+  counted_at = @counted_at else return :waiting
+  silence = @now - counted_at
   if silence <= 250ms {
     :present
   } else if silence <= 250ms + @fixture.loss_delay {
