@@ -1,21 +1,14 @@
 # Notes
 
 ## Open questions
-The ticket for changing the address doesn't settle these. Each has the answer that's given today.
-
-- **Does a hold, or letting go, carry over to a new address?** No, commands start as at power-up.
-  Otherwise two slots' times could add up to one hold, a step away and back could repeat a held reset,
-  and another light's level could fire one (rules 4, 5 and 18). So the two frames of rule 11 have to
-  come after the latest change, and an operator who was holding a command has to start again.
-- **What becomes of a frame that's under way?** If it has no verdict yet, and none of the new channels
-  has passed, it's read at the new address. If one has passed, the frame no longer counts as sound,
-  and the call reports it as skipped (rules 1, 3, 9 and 10). One that has its verdict isn't read again.
+None.
 
 ## What must always hold
 1. A two-byte level never mixes bytes from different frames, and it fades as one number. All my
    levels, or their targets while they fade back, come from one frame.
-2. A frame with a line error before my last channel does no more than the same time of silence. Nor
-   does one of another type. One that ends early does no more to my levels, and fires no command.
+2. A frame with a line error before my last channel does no more than the same time of silence,
+   however the address changes. Nor does one of another type. One that ends early does no more to my
+   levels, and fires no command.
 3. A sound frame always sets my levels, or their targets while they fade back, from my own channels
    and nobody else's.
 4. A reset, or any other command, fires only after its value has been held for the full time,
@@ -43,6 +36,14 @@ The ticket for changing the address doesn't settle these. Each has the answer th
 20. If I never change the address, none of the rules for changing it affects any answer.
 21. An address is refused just when a new receiver would refuse it, and for the same reason.
 22. A change of address sets no memory aside, and leaves the signal, its clock and every fade alone.
+23. Commands start as at power-up after a real change of address, so if I was holding one, I have to
+    let go and hold again. The two frames of rule 11 have to come after the latest change.
+24. A frame that's under way, with no verdict yet, is read at the new address if none of the channels
+    there has passed. Otherwise the change skips it. One that has its verdict isn't read again.
+25. A frame that a change skips counts once for a signal that's present or lost, if it has no fault as
+    far as my last channel. It sets no level or target, starts no fade and counts for no command.
+26. While the desk sends full, faultless level frames whose breaks end at most 200 ms apart, no
+    changes of address can lose the signal.
 
 ## Other rules
 - A line error after the fixture's last channel doesn't spoil the frame, which is applied as soon as

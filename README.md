@@ -68,17 +68,19 @@ channel. The limits are tight so that timing exposes a byte or a break that went
 your times from a capture timer. There's no checksum, so a flipped bit that the UART doesn't notice
 is applied.
 
-**Signal loss.** Levels start at `home`. After more than 250 ms with no sound frame, the signal is
-`:lost` and the levels are kept. After the fixture's `loss_delay` (2 s by default) it's `:gone`, and
-they go home, apart from those marked `stays_on_loss`. The next sound frame brings them back.
+**Signal loss.** Levels start at `home`. After more than 250 ms with no frame that counts, the signal
+is `:lost` and the levels are kept. After the fixture's `loss_delay` (2 s by default) it's `:gone`,
+and they go home, apart from those marked `stays_on_loss`. The next sound frame brings them back.
+Every sound frame counts, and so can one that a change of address skips, as explained below.
 
 **Fades.** Each level has a time to fade home and a time to fade back, as in
 `Level { coarse: 1, fade_home: 4s, fade_back: 1s }`. Both are 0s by default, which means at once. A
 fade starts from the value that the level is showing. After n whole milliseconds of a fade of T, it
 has moved n / T of the way to its target, rounded down. A two-byte level fades as one number.
 
-- **A fade home** starts when 250 ms and the `loss_delay` have passed since the latest sound frame,
-  however much later your next call is. A level that `stays_on_loss` stops where it is instead.
+- **A fade home** starts when 250 ms and the `loss_delay` have passed since the latest frame that
+  counted, however much later your next call is. A level that `stays_on_loss` stops where it is
+  instead.
 - **A fade back** starts for every level with the first sound frame after power-up, or after the
   signal has gone. Its target is the level's value in the latest sound frame, so a later frame moves
   the target, but not the start or the clock. It carries on while the signal is only `:lost`, and a
@@ -114,9 +116,17 @@ starts, and one that's running carries on. A refused address changes nothing, an
 that the receiver already has. After any other:
 
 - **A frame that's under way** is read at the new address, if none of the channels there has passed.
-  Otherwise it no longer counts as sound or short, and the call reports it as
-  `:skipped(:address_changed)`. That can lose the signal, as "Where the proofs stop" explains. A frame
-  that already has its verdict isn't read again.
+  Otherwise it's no longer sound or short, and the call reports it as `:skipped(:address_changed)`.
+  A frame that already has its verdict isn't read again.
+- **A frame that's skipped in this way still counts for the signal.** It counts once, on the first
+  byte after the change that's at or past the fixture's last channel, at the address that the fixture
+  has by then. It has to keep to the limits, with no line error, as far as that byte. The time to
+  signal loss then starts again, and a `:lost` signal becomes `:present`. One that's `:waiting` or
+  `:gone` stays so until a frame is applied. The frame sets no level or target, starts no fade, counts
+  for no command, and gets no second verdict.
+- **A higher address comes later in the frame,** so one wait for a frame can grow by up to 36 ms. That
+  does no harm if full frames come at most 200 ms apart. But with a frame every 240 ms and a
+  `loss_delay` of 0s, going from 1 to 509 can turn the lamp off for 15 ms.
 - **Commands start as at power-up.** A hold doesn't carry over, and each command has to be let go at
   the new address before it can fire. So stepping onto a slot that has the reset value fires nothing,
   and nor does stepping away from a held reset and back.
@@ -175,10 +185,6 @@ events. Those about a series of calls are in proved.stet.
 
 ## Where the proofs stop
 
-- **A frame that a change of address skips counts as silence.** So changes can lose the signal, and
-  then send the levels home, while the desk is still sending. With a `loss_delay` of 0s and a frame
-  every 200 ms, one badly timed change is enough. With the default delay, the levels go home once no
-  frame has been applied for 2.25 s.
 - **Time only passes when you call `receive`, and a report gives only the state that the call ends
   in.** The signal can go from `:present` to `:gone` with no report of `:lost`. A loss that starts and
   ends within one call isn't reported at all, though it restarts a hold, and can start a fade back.

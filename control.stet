@@ -9,7 +9,8 @@ import ./hold { Command, Hold, Reading }
 import ./line { Slot, Span }
 import ./watchdog { signal_timeout }
 
-// The silence, here, is the time since the latest sound frame.
+// The silence, here, is the time since the latest sound frame. A frame that a change of address
+// skips can restart it too, but no hold is under way then.
 pub type ControlChannel {
   pub readonly slot: Slot,
   pub readonly hold: Hold,
@@ -27,6 +28,7 @@ pub fn ControlChannel.new(slot: Slot, take commands: List<Command>) -> ControlCh
 // reset that has already fired.
 pub fn ControlChannel.move_to(edit self, slot: Slot) {
   @slot = slot
+  @heard_at = 0s
   @hold.forget()
 }
 

@@ -62,7 +62,9 @@ pub type Receiver {
       and source.level.time_to_home() <= @home_clock.longest
   }
   claim @line.last_slot == @capture.slots[@capture.slots.size - 1]
-  claim if @control is some(channel) { channel.heard_at <= @watchdog.silence }
+  claim if @control is some(channel) {
+    channel.heard_at <= if @line.is_in_unread_frame() { 0s } else { @watchdog.silence }
+  }
   claim @address <= @capture.slots[0]
   claim if @control is some(channel) {
     any i in 0..@capture.slots.size { @capture.slots[i] == channel.slot }
@@ -235,6 +237,7 @@ pub fn Receiver.receive(edit self, event: Event, elapsed: Span) -> Report {
       if edit @control is some(channel) { channel.end_early(slots_heard) }
       report.frame = :skipped(:too_short)
     }
+    :passed_unread => @watchdog.keep_alive()
     :slot(slot, value) => {
       if edit @control is some(channel) { channel.offer(slot, value, @watchdog.silence) }
       if @capture.offer(slot, value) {

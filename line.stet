@@ -47,8 +47,13 @@ pub type Step =
   | slot(Slot, u8)
   | ended_early(Size)  // A break came after only this many slots, in a frame with no other fault.
   | skipped(Reason)
+  | passed_unread  // A frame that a move skipped has reached the last slot, with no fault.
 
-type Phase = wants_break | wants_type | wants_level
+type Phase =
+  | wants_break
+  | wants_type
+  | wants_level
+  | unread  // A move has skipped this frame, so its bytes are only timed and counted.
 
 // Follows each frame as far as last_slot, and ignores the rest of it.
 pub type Line {
@@ -76,12 +81,12 @@ pub fn Line.hear(edit self, event: Event, elapsed: Span) -> Step {
   }
 }
 
-// Carries on with the frame that's under way only if first_slot is still to come. Returns true if
-// it gave one up.
+// Carries on reading the frame that's under way only if first_slot is still to come. Returns true
+// if it skipped one.
 pub fn Line.move_to(edit self, first_slot: Slot, last_slot: Slot) -> Bool {
   @last_slot = last_slot
   is_too_late = @phase == :wants_level and @next_slot > first_slot
-  if is_too_late { @phase = :wants_break }
+  if is_too_late { @phase = :unread }
   is_too_late
 }
 
@@ -95,17 +100,18 @@ fn Line.hear_byte(edit self, value: u8, interval: Duration) -> Step {
       @phase = :wants_level
       :nothing
     }
-    :wants_level => {
+    :wants_level | :unread => {
       if not (earliest_level_byte <= interval <= latest_level_byte) { return @skip(:mistimed) }
-      slot = @next_slot
-      if slot < @last_slot { @next_slot += 1 } else { @phase = :wants_break }
-      :slot(slot, value)
+      (slot, is_read) = (@next_slot, @phase == :wants_level)
+      is_last = slot >= @last_slot  // A move can leave the count past the last slot.
+      if is_last { @phase = :wants_break } else { @next_slot += 1 }
+      if is_read { :slot(slot, value) } else if is_last { :passed_unread } else { :nothing }
     }
   }
 }
 
 fn Line.start(edit self) -> Step {
-  step: Step = if @phase == :wants_break { :nothing } else { :ended_early(@next_slot - 1) }
+  step: Step = if @is_in_frame() { :ended_early(@next_slot - 1) } else { :nothing }
   @phase = :wants_type
   @next_slot = 1
   @quiet = 0s
@@ -114,19 +120,22 @@ fn Line.start(edit self) -> Step {
 
 // Gives up the frame that's under way, if there is one.
 fn Line.skip(edit self, reason: Reason) -> Step {
-  if @phase == :wants_break { return :nothing }
+  step: Step = if @is_in_frame() { :skipped(reason) } else { :nothing }
   @phase = :wants_break
-  :skipped(reason)
+  step
 }
 
-pub spec fn Line.is_in_frame(self) -> Bool { @phase != :wants_break }
+// Whether a frame is under way, and has no verdict yet.
+pub fn Line.is_in_frame(self) -> Bool { @phase is :wants_type | :wants_level }
+
+pub spec fn Line.is_in_unread_frame(self) -> Bool { @phase == :unread }
 
 // Between frames, nothing depends on quiet.
 pub spec fn Line.acts_like(self, other: Line) -> Bool {
   @last_slot == other.last_slot
     and @phase == other.phase
     and @next_slot == other.next_slot
-    and if @is_in_frame() { @quiet == other.quiet }
+    and if @phase != :wants_break { @quiet == other.quiet }
 }
 
 // Whether the count is right, if these are the bytes since the break and the time since the
@@ -136,5 +145,6 @@ pub spec fn Line.has_counted(self, bytes: [u8], quiet: Duration) -> Bool {
     :wants_break => true
     :wants_type => bytes.size == 0 and @next_slot == 1
     :wants_level => bytes.size == @next_slot and bytes[0] == 0 and @next_slot <= @last_slot
+    :unread => bytes.size == @next_slot
   }
 }

@@ -16,7 +16,7 @@ pub type Signal =
 pub type Watchdog {
   pub readonly loss_delay: Span,
   pub readonly signal: Signal = :waiting,
-  pub readonly silence: Span = 0s,  // The time since the latest sound frame.
+  pub readonly silence: Span = 0s,  // The time since the latest frame that counted.
 }
   claim match @signal {
     :waiting => true
@@ -45,4 +45,10 @@ pub fn Watchdog.pass(edit self, elapsed: Span) -> Span {
 pub fn Watchdog.feed(edit self) {
   @signal = :present
   @silence = 0s
+}
+
+// Call this for a frame that only a change of address kept from being applied. It brings no levels,
+// so it can't take the light back from home.
+pub fn Watchdog.keep_alive(edit self) {
+  if @signal is :present | :lost { @feed() }
 }
