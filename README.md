@@ -143,8 +143,10 @@ that starts a fade back visits every level. A change of address visits every cha
   gives for a refusal is true, though a fixture may have other faults too.
 - `set_address` refuses an address just when `new` would, and for the same reason. A refused address,
   or the one that it already has, changes nothing.
-- The call to `set_address` changes no level and fires no command. Until the next frame is applied,
-  the levels, the fades and the signal do just what they would in silence.
+- The call to `set_address` changes no level and fires no command. Until a frame next counts for the
+  signal, the levels, the fades and the signal do just what they would in silence.
+- From any frame that's applied, and for as long as the desk then sends full, faultless level frames
+  whose breaks end at most 200 ms apart, the signal stays `:present`, however the address changes.
 - No series of calls can make `receive` or `set_address` panic or hang, if `elapsed` is never
   negative. The compiler also checks that they never allocate, in a native build of this package.
 - A frame is applied exactly when it's sound and no change of address has skipped it. Every level, or
@@ -154,13 +156,16 @@ that starts a fade back visits every level. A change of address visits every cha
   two of its frames or shift a slot, even if the UART reports nothing.
 - Each frame gets exactly one verdict, by the next break at the latest. A skipped frame is reported
   by the first event or change of address that spoils it, with the right reason.
-- An event that doesn't apply a frame fires no command, and does just what a tick would to the levels.
-  So a frame with a line error before the last channel does no more to them than silence.
+- An event that doesn't apply a frame fires no command, and changes no level's target. Unless it
+  counts a frame for the signal, it does just what a tick would to the levels and the signal. So a
+  frame with a line error before the last channel does no more than silence, however the address
+  changes.
 - Only the fixture's own channels are stored. The value of any other byte leaves no trace in the
   receiver, apart from whether a type byte was 0.
 - The signal is `:lost` and `:gone` at exactly the times given above, and the next sound frame brings
-  it back. A level with no fade times has its value from the latest sound frame until the signal is
-  gone, and then goes home unless it `stays_on_loss`.
+  it back. A frame that a change of address skips counts for it just as described above. A level with
+  no fade times has its value from the latest sound frame until the signal is gone, and then goes home
+  unless it `stays_on_loss`.
 - Every level starts at home, and at every moment is just where the rules for fades put it.
   `is_fading()` is true while its fade runs.
 - A fading level is between its start and its target. While the target is steady, it never turns

@@ -220,10 +220,12 @@ pub fn Receiver.receive(edit self, event: Event, elapsed: Span) -> Report {
     @control is some(channel) and index < channel.hold.commands.size
   }
 
-  // With the watchdog's own claim, these say exactly when the signal is lost and gone.
+  // With the watchdog's own claim, these say when the signal is lost and gone. `step` in
+  // proved.stet says just when a frame that a change of address skipped ends the silence.
   claim @watchdog.loss_delay == old @watchdog.loss_delay
   claim @watchdog.silence
-    == if result.frame == :applied { 0s } else { old @watchdog.silence + elapsed }
+      == if result.frame == :applied { 0s } else { old @watchdog.silence + elapsed }
+    or ((old self).is_in_unread_frame() and @watchdog.silence == 0s)
   claim (@signal() == :waiting) == ((old self).signal() == :waiting and result.frame != :applied)
   claim result.signal == if @signal() == (old self).signal() { none } else { some(@signal()) }
 
@@ -340,6 +342,12 @@ internal spec fn Receiver.last_slot(self) -> Int { @line.last_slot }
 
 internal spec fn Receiver.is_in_frame(self) -> Bool { @line.is_in_frame() }
 
+internal spec fn Receiver.is_in_unread_frame(self) -> Bool { @line.is_in_unread_frame() }
+
+internal spec fn Receiver.has_counted(self, bytes: [u8], quiet: Duration) -> Bool {
+  @line.has_counted(bytes, quiet)
+}
+
 // Whether the receiver has counted and staged the frame that's under way.
 internal spec fn Receiver.is_following(self, bytes: [u8], quiet: Duration) -> Bool {
   if @line.is_in_frame() {
@@ -394,10 +402,8 @@ internal spec fn Receiver.command_count(self) -> Int {
   if @control is some(channel) { channel.hold.commands.size } else { 0 }
 }
 
-internal spec fn Receiver.has_timed(self, silence: Int, lead: Int) -> Bool {
-  @watchdog.silence.micros() == silence
-    and @control is some(channel)
-    and channel.lead.micros() == lead
+internal spec fn Receiver.has_lead(self, lead: Int) -> Bool {
+  @control is some(channel) and channel.lead.micros() == lead
 }
 
 internal spec fn Receiver.has_heard(self, value: u8, heard_at: Int) -> Bool {

@@ -84,7 +84,11 @@ spec fn Place.is_for(self, fixture: Fixture, address: Int) -> Bool {
 }
 
 // Where the fixture is now, and what it can use of the frame that's passing.
-spec data Listener { place: Place, frame: Passing }
+spec data Listener {
+  place: Place,
+  frame: Passing,
+  unread: Passing?,  // A frame that a change skipped, while it may still count for the signal.
+}
 
 spec fn Listener.is_in_frame(self) -> Bool { @frame.is_undecided(@place.last_slot) }
 
@@ -99,18 +103,35 @@ spec fn Listener.moved_to(self, address: Int) -> Listener {
 
   if distance == 0 or address < 1 or place.last_slot > 512 { return self }
   is_clean = @is_in_frame() and @frame.bytes.size <= place.first_slot
-  Listener { place, frame: Passing { ..@frame, is_clean } }
+  unread = if @is_in_frame() and not is_clean { some(@frame) } else { @unread }
+  Listener { place, frame: Passing { ..@frame, is_clean }, unread }
+}
+
+// Whether this call brings a byte at or past the fixture's last channel, in a frame that a change
+// skipped, and that has had no fault so far and hasn't yet counted.
+spec fn Listener.is_kept_alive_by(self, call: Call) -> Bool {
+  :receive(timed) = call else return false
+  unread = @unread else return false
+  frame = unread.after(timed)
+  timed.event is :byte(_) and frame.is_sound() and frame.bytes.size > @place.last_slot
+}
+
+spec fn Listener.unread_after(self, timed: Timed) -> Passing? {
+  unread = @unread else return none
+  frame = unread.after(timed)
+  is_over = timed.event is :low(_) or not frame.is_sound() or @is_kept_alive_by(:receive(timed))
+  if is_over { none } else { frame }
 }
 
 spec fn Listener.after(self, call: Call) -> Listener {
   match call {
-    :receive(timed) => Listener { ..self, frame: @frame.after(timed) }
+    :receive(timed) => Listener { ..self, frame: @frame.after(timed), unread: @unread_after(timed) }
     :set_address(address) => @moved_to(address)
   }
 }
 
 spec fn listen(calls: [Call], start: Place) -> Listener {
-  last = calls.last() else return Listener { place: start, frame: no_frame() }
+  last = calls.last() else return Listener { place: start, frame: no_frame(), unread: none }
   listen(calls[..calls.size - 1], start).after(last)
 }
 
@@ -123,6 +144,10 @@ spec fn Listener.is_completed_by(self, call: Call) -> Bool {
 
 spec fn applies_frame(calls: [Call], start: Place) -> Bool {
   calls.last() is some(last) and listen(calls[..calls.size - 1], start).is_completed_by(last)
+}
+
+spec fn keeps_alive(calls: [Call], start: Place) -> Bool {
+  calls.last() is some(last) and listen(calls[..calls.size - 1], start).is_kept_alive_by(last)
 }
 
 // A level as the fixture's manual describes it, or -1 if the frame is too short to have it.
@@ -147,10 +172,14 @@ spec fn keeps_up(receiver: Receiver, listener: Listener) -> Bool {
   place_of(receiver) == listener.place
     and receiver.is_in_frame() == listener.is_in_frame()
     and receiver.is_following(listener.frame.bytes, listener.frame.quiet)
+    and receiver.is_in_unread_frame() == (listener.unread is not none)
+    and if listener.unread is some(frame) {
+      frame.is_sound() and receiver.has_counted(frame.bytes, frame.quiet)
+    }
 }
 
 // The step that the laws below share: a receiver that has kept up with the line still does after
-// any call, and gives the verdict that's due.
+// any call, gives the verdict that's due, and restarts the signal's clock just when it should.
 fn step(call: Call, edit receiver: Receiver, before: ProofOnly<Listener>) -> Report {
   proved require keeps_up(receiver, before)
 
@@ -159,6 +188,10 @@ fn step(call: Call, edit receiver: Receiver, before: ProofOnly<Listener>) -> Rep
   claim (result.frame == :applied) == before.is_completed_by(call) by { cases call }
   claim reason_in(result) == before.spoiler(call) by { cases call }
   claim if result.frame == :applied { receiver.has_read(after.frame.bytes) }
+  claim if result.frame != :applied {
+    counts = before.is_kept_alive_by(call) and receiver.signal() is :present | :lost
+    receiver.silence() == if counts { 0s } else { (old receiver).silence() + call.elapsed() }
+  }
 
   make(call, edit receiver)
 }
@@ -250,15 +283,23 @@ spec fn event_in(call: Call) -> Timed {
 }
 
 // A frame that's applied is sound as it was heard, so the law about outages holds however the
-// address changes. If it never does, the laws depend on the line alone.
+// address changes. One that's skipped only counts for the signal if it too was heard with no fault,
+// as far as the fixture's last channel. If the address never changes, the laws depend on the line
+// alone.
 pub proof fn changes_of_address_make_no_frames(calls: [Call], heard: [Timed], start: Place) {
   require heard.size == calls.size and every i in 0..calls.size { heard[i] == event_in(calls[i]) }
 
   spec now = listen(calls, start)
   claim if now.frame.is_clean { now.frame == passing(heard) }
   claim if applies_frame(calls, start) { completes_frame(heard, now.place.last_slot) }
+  claim if now.unread is some(frame) { frame == passing(heard) and frame.is_sound() }
+
+  claim if keeps_alive(calls, start) {
+    passing(heard).is_sound() and passing(heard).bytes.size > now.place.last_slot
+  }
+
   claim if (every i in 0..calls.size { calls[i] is :receive(_) }) {
-    now == Listener { place: start, frame: passing(heard) }
+    now == Listener { place: start, frame: passing(heard), unread: none }
   }
 
   if calls.size > 0 {
@@ -266,19 +307,21 @@ pub proof fn changes_of_address_make_no_frames(calls: [Call], heard: [Timed], st
   }
 }
 
-// The latest sound frame, the address that it was read at, and the time since it reached the
-// fixture's last channel.
+// The latest sound frame, the address that it was read at, and the time since a frame last counted
+// for the signal.
 spec data Look { bytes: [u8], address: Int, age: Duration }
 
-spec fn latest_look(calls: [Call], start: Place) -> Look? {
+spec fn latest_look(calls: [Call], fixture: Fixture, start: Place) -> Look? {
   last = calls.last() else return none
   if applies_frame(calls, start) {
     now = listen(calls, start)
     return Look { bytes: now.frame.bytes, address: now.place.address, age: 0s }
   }
 
-  before = latest_look(calls[..calls.size - 1], start) else return none
-  Look { ..before, age: before.age + last.elapsed() }
+  before = latest_look(calls[..calls.size - 1], fixture, start) else return none
+  look = Look { ..before, age: before.age + last.elapsed() }
+  counts = keeps_alive(calls, start) and due_signal(look, fixture) != :gone
+  if counts { Look { ..look, age: 0s } } else { look }
 }
 
 spec fn due_signal(latest: Look?, fixture: Fixture) -> Signal {
@@ -293,8 +336,8 @@ spec fn due_level(latest: Look?, fixture: Fixture, level: Level) -> Int {
   level_in(look.bytes, look.address, level)
 }
 
-// At every moment, what a caller reads from `signal` follows from the latest sound frame and its
-// age, and from nothing else. So does each level that has no fade times.
+// At every moment, what a caller reads from `signal` follows from the latest sound frame and the
+// time since a frame counted, and from nothing else. So does each level that has no fade times.
 pub fn the_light_follows_the_latest_sound_frame(
   fixture: Fixture,
   address: Int,
@@ -306,8 +349,8 @@ pub fn the_light_follows_the_latest_sound_frame(
   spec start = place_of(receiver)
   for at, call in calls {
     invariant receiver.is_for(fixture)
-    invariant (receiver.signal() == :waiting) == (latest_look(calls[..at], start) is none)
-    invariant if latest_look(calls[..at], start) is some(look) {
+    invariant (receiver.signal() == :waiting) == (latest_look(calls[..at], fixture, start) is none)
+    invariant if latest_look(calls[..at], fixture, start) is some(look) {
       receiver.silence() == look.age and every i, level in fixture.levels {
         receiver.sent_level(i) == level_in(look.bytes, look.address, level)
       }
@@ -316,7 +359,7 @@ pub fn the_light_follows_the_latest_sound_frame(
     _ = step(call, edit receiver, proof_only(listen(calls[..at], start)))
   }
 
-  spec latest = latest_look(calls, start)
+  spec latest = latest_look(calls, fixture, start)
   proof_only(
     start.is_for(fixture, address)
       and receiver.signal() == due_signal(latest, fixture)
@@ -386,8 +429,9 @@ pub fn changes_of_address_lose_no_signal(
       now = listen(calls[..at], start)
       receiver.signal() == :present
         and desk.since_break <= 200ms
-        and if now.is_in_frame() {
-          desk.is_sending(now.frame) and receiver.silence() <= 200ms + desk.since_break
+        and if now.is_in_frame() or now.unread is not none {
+          desk.is_sending(now.unread else now.frame)
+            and receiver.silence() <= 200ms + desk.since_break
         } else {
           receiver.silence() <= desk.since_break
         }
@@ -450,7 +494,7 @@ spec fn Fade.after_silence(
 spec fn due_fade(calls: [Call], fixture: Fixture, start: Place, level: Level) -> Fade {
   last = calls.last() else return still_at(Int(level.home))
   earlier = calls[..calls.size - 1]
-  latest = latest_look(earlier, start)
+  latest = latest_look(earlier, fixture, start)
   before = due_fade(earlier, fixture, start, level)
   fade = before.after_silence(latest, last.elapsed(), fixture, level)
   if not applies_frame(calls, start) { return fade }
@@ -492,13 +536,15 @@ pub fn levels_follow_their_fades(
   for at, call in calls {
     invariant receiver.is_for(fixture)
     invariant keeps_up(receiver, listen(calls[..at], start))
-    invariant (receiver.signal() == :waiting) == (latest_look(calls[..at], start) is none)
-    invariant if latest_look(calls[..at], start) is some(look) { receiver.silence() == look.age }
+    invariant (receiver.signal() == :waiting) == (latest_look(calls[..at], fixture, start) is none)
+    invariant if latest_look(calls[..at], fixture, start) is some(look) {
+      receiver.silence() == look.age
+    }
 
     invariant follows(receiver, index, level, due_fade(calls[..at], fixture, start, level))
 
     // A call does to a fade what a tick would, unless it then applies a frame.
-    spec latest = latest_look(calls[..at], start)
+    spec latest = latest_look(calls[..at], fixture, start)
     spec before = due_fade(calls[..at], fixture, start, level)
     spec aged = before.after_silence(latest, call.elapsed(), fixture, level)
     var ticked = copy receiver
@@ -591,20 +637,33 @@ fn make_of_both(call: Call, edit a: Receiver, edit b: Receiver) {
   prove if call is :set_address(_) { a.acts_like(b) }
 }
 
-// Until a frame is applied, whatever is on the line does just what silence would to the levels, the
-// fades and the signal, however the address changes.
-pub fn skipped_frames_are_as_silence(receiver: Receiver, calls: [Call]) -> ProofOnly<Bool> {
+// Whatever came earlier, until a frame is applied or counts for the signal, whatever is on the line
+// does just what silence would to the levels, the fades and the signal, however the address
+// changes.
+pub fn skipped_frames_are_as_silence(
+  receiver: Receiver,
+  before: ProofOnly<Listener>,
+  calls: [Call],
+) -> ProofOnly<Bool> {
+  proved require keeps_up(receiver, before)
   claim result
 
-  var busy = copy receiver, silent = copy receiver, has_applied = false
+  var busy = copy receiver, silent = copy receiver
+  spec var listener: Listener = before
+  spec var has_counted = false
   for call in calls {
-    invariant has_applied or busy.lights_like(silent)
+    invariant keeps_up(busy, listener)
+    invariant has_counted or busy.lights_like(silent)
 
-    if make(call, edit busy).frame == :applied { has_applied = true }
+    report = step(call, edit busy, proof_only(listener))
     if call is :receive(timed) { _ = silent.receive(:tick, timed.elapsed) }
+    spec has_counted = has_counted
+      or report.frame == :applied
+      or (listener.is_kept_alive_by(call) and silent.signal() is :present | :lost)
+    spec listener = listener.after(call)
   }
 
-  proof_only(has_applied or (look_alike(busy, silent) and busy.signal() == silent.signal()))
+  proof_only(has_counted or (look_alike(busy, silent) and busy.signal() == silent.signal()))
 }
 
 // With no fade times, no fade ever runs, and new levels come only from a frame or a signal that
@@ -816,7 +875,12 @@ pub fn commands_fire_once_when_held(
     invariant 0 <= onlooker.held_since <= last_heard_at <= onlooker.last_frame_at <= now
     invariant if now < 1 << 60 {
       agrees
-        and receiver.has_timed(now - onlooker.last_frame_at, onlooker.last_frame_at - last_heard_at)
+        and receiver.silence().micros() <= now
+        and (if onlooker.is_held {
+          not receiver.is_in_unread_frame()
+            and receiver.silence().micros() == now - onlooker.last_frame_at
+        })
+        and receiver.has_lead(onlooker.last_frame_at - last_heard_at)
         and receiver.has_held(
           index,
           onlooker.is_let_go,
@@ -831,7 +895,7 @@ pub fn commands_fire_once_when_held(
         and if now < 1 << 60 {
           receiver.has_heard(
             listen(calls[..at], start).frame.bytes[slot],
-            heard_at - onlooker.last_frame_at,
+            receiver.silence().micros() - (now - heard_at),
           )
         }
     }
