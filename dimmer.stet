@@ -33,6 +33,7 @@ pub data Report {
   signal: Signal? = none,  // The signal's new state, if it changed.
   command: Size? = none,  // The index of the command that fired, in the control channel's list.
   has_fade_step: Bool = false,  // A running fade reached another whole millisecond.
+  signal_went: Bool = false,  // The signal became :gone, even if this call also brought it back.
 }
 
 // Whether it's time to read the levels again. They never change otherwise.
@@ -253,6 +254,7 @@ pub fn Receiver.receive(edit self, event: Event, elapsed: Span) -> Report {
   }
 
   if @signal() != signal_before { report.signal = @signal() }
+  report.signal_went = report.signal == :gone
   report
 }
 

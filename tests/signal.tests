@@ -1,6 +1,7 @@
-import dimmer { Fixture, Level, Receiver, Report, Signal }
+import dimmer { Fixture, Level, Receiver, Report, Signal, Span }
 import ../desk
 import ./helpers { levels, play, quiet }
+import ./show { Show, a }
 
 // Intensity goes to 30 when the signal is gone, and pan stays where it was.
 fn spot(loss_delay: Duration = 2s) -> Receiver {
@@ -60,4 +61,54 @@ test "the longest possible silences don't stop the clock" {
     forever = quiet(Duration.from_seconds(Int.max_value()))
     expect signals(play(edit receiver, forever + forever)) == [:gone]
   }
+}
+
+// The lamp has a fade back of 1 s. Frames come every 25 ms until 2 s, and then there's just one
+// more.
+fn show_with_a_gap(last_frame: Duration, loss_delay: Span = 0s) -> Show {
+  var gap = Show.new(show.spot(loss_delay, fade_back: 1s))
+  gap.plan_every(25ms, desk.frame(a), 2s)
+  gap.plan(desk.frame(a), last_frame)
+  gap
+}
+
+fn reports_after_the_gap(gap: Show) -> List<(Duration, Report)> {
+  gap.reports.filter(((at, _)) => at > 2.1s)
+}
+
+test "a signal that goes and returns in one call is reported as having gone, with no new state" {
+  var gap = show_with_a_gap(2.25001s)
+  expect gap.read(2.250345s) == (:present, [0, 1000])
+  expect reports_after_the_gap(gap) == [(2.250345s, Report { frame: :applied, signal_went: true })]
+}
+
+test "a frame that comes just in time doesn't report that the signal went" {
+  var gap = show_with_a_gap(2.25s)
+  expect gap.read(2.250335s) == (:present, [200, 1000])
+  expect gap.reports.all(((_, report)) => not report.signal_went)
+}
+
+test "if a tick finds the signal gone, only its report says that it went" {
+  var gap = show_with_a_gap(2.3s)
+  gap.tick(2.26s)
+  gap.tick(2.300335s)
+  expect reports_after_the_gap(gap) == [
+    (2.26s, Report { signal: :gone, signal_went: true }),
+    (2.300335s, Report { frame: :applied, signal: :present }),
+  ]
+}
+
+test "a lost signal that goes and returns in one call is reported as having gone, and as present" {
+  var gap = show_with_a_gap(4.25001s, loss_delay: 2s)
+  expect gap.read(4.250345s) == (:present, [0, 1000])
+  expect reports_after_the_gap(gap) == [
+    (4.25001s, Report { signal: :lost }),
+    (4.250345s, Report { frame: :applied, signal: :present, signal_went: true }),
+  ]
+}
+
+test "a signal that's only lost, and returns in one call, isn't reported" {
+  var gap = show_with_a_gap(2.25001s, loss_delay: 2s)
+  expect gap.read(2.250345s) == (:present, [200, 1000])
+  expect reports_after_the_gap(gap) == [(2.250345s, Report { frame: :applied })]
 }
