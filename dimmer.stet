@@ -230,6 +230,11 @@ pub fn Receiver.receive(edit self, event: Event, elapsed: Span) -> Report {
   claim (@signal() == :waiting) == ((old self).signal() == :waiting and result.frame != :applied)
   claim result.signal == if @signal() == (old self).signal() { none } else { some(@signal()) }
 
+  // The caller is told in the call whose time runs past the limit, whatever its event then does.
+  claim result.signal_went
+    == ((old self).signal() is :present | :lost
+      and old @watchdog.silence + elapsed - 250ms > @watchdog.loss_delay)
+
   var report = Report {}
   signal_before = @signal()
   report.has_fade_step = @pass(elapsed)

@@ -614,6 +614,32 @@ pub fn ticks_change_no_level(
   proof_only(look_alike(plain, ticked))
 }
 
+// However often ticks come, the caller is told once each time that the signal goes. One more tick,
+// at any time before any event, can only bring that report forward, and adds none later.
+pub fn a_signal_that_goes_is_reported_once(
+  receiver: Receiver,
+  event: Event,
+  elapsed: Span,
+  tick_at: Span,
+  later: [Call],
+  last: Call,
+) -> ProofOnly<Bool> {
+  proved require tick_at <= elapsed
+  claim result
+
+  var plain = copy receiver, ticked = copy receiver
+  is_told = plain.receive(event, elapsed).signal_went
+  is_told_by_tick = ticked.receive(:tick, tick_at).signal_went
+  is_told_by_event = ticked.receive(event, elapsed - tick_at).signal_went
+  play_to_both(edit plain, edit ticked, later)
+  agrees_later = make(last, edit plain).signal_went == make(last, edit ticked).signal_went
+  proof_only(
+    is_told == (is_told_by_tick or is_told_by_event)
+      and not (is_told_by_tick and is_told_by_event)
+      and agrees_later
+  )
+}
+
 fn play_to_both(edit a: Receiver, edit b: Receiver, calls: [Call]) {
   proved require a.acts_like(b)
   claim a.acts_like(b)

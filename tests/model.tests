@@ -38,6 +38,7 @@ type Model {
   short_frames: List<(Size, Frame)> = [],
   motions: List<Motion>,        // One for each level.
   has_fade_step: Bool = false,  // In the latest call.
+  signal_went: Bool = false,    // In the latest call.
 }
 
 fn Model.new(fixture: Fixture, address: Int) -> Model {
@@ -47,10 +48,12 @@ fn Model.new(fixture: Fixture, address: Int) -> Model {
 // Stops on the way, if the signal goes.
 fn Model.wait(edit self, elapsed: Duration) {
   @has_fade_step = false
+  @signal_went = false
   until = @now + elapsed
   goes_at = @counted_at.map(at => at + 250ms + @fixture.loss_delay)
   if goes_at is some(moment) and @now <= moment < until {
     @run_to(moment)
+    @signal_went = true
     for i in 0..@motions.size {
       level = @fixture.levels[i]
       @motions[i] = if level.stays_on_loss {
@@ -328,6 +331,7 @@ fn compare(fixture: Fixture, address: Int, events: [Timed], moves: [(Size, Int)]
     expect report.command == if is_applied { model.command() } else { none }
     expect report.signal
       == if model.signal() != signal_before { some(model.signal()) } else { none }
+    expect report.signal_went == model.signal_went
     expect receiver.signal() == model.signal()
     expect levels(receiver) == List.filled_by(fixture.levels.size, i => model.level(i))
     expect receiver.is_fading() == model.is_fading()
