@@ -44,6 +44,7 @@ None.
     far as my last channel. It sets no level or target, starts no fade and counts for no command.
 26. While the desk sends full, faultless level frames whose breaks end at most 200 ms apart, no
     changes of address can lose the signal.
+27. However often I send ticks, I'm told once each time the signal goes, by the call in which it does.
 
 ## Other rules
 - A line error after the fixture's last channel doesn't spoil the frame, which is applied as soon as
@@ -55,7 +56,7 @@ None.
   the firmware would fire again and again.
 - A fixture may have only a control channel.
 - A command with a hold of 0s fires on the first sound frame in its range, once it has been let go.
-- A loss of signal that starts and ends within one call of `receive` isn't reported, but it does
-  restart a hold. If the signal was gone in that call, the levels fade back too.
+- If the signal goes and returns within one call of `receive`, the levels fade back, and a hold
+  restarts.
 - A level that stays on loss is refused for a bad time to fade home, though it never uses that time.
 - A frame that just stops is reported at the next byte, pulse or error, and not on a tick.

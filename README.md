@@ -47,10 +47,14 @@ pulled cable. Build it with `stet build demo/main.stet -o tmp/demo`.
 | `signal()` | `:waiting`, `:present`, `:lost` or `:gone`. |
 | `is_fading()` | Whether any level's fade is still running. |
 
-`receive` returns a `Report`: a frame's verdict (applied, or why it was skipped), a change of signal,
-the index of a command that fired, and whether a fade took a step. Read the levels once after `new`,
-and again whenever a report's `has_new_levels()` is true. `set_address` returns a `Report` too, which
-is empty unless the change skipped a frame.
+`receive` returns a `Report`: a frame's verdict (applied, or why it was skipped), the signal's new
+state, the index of a command that fired, whether a fade took a step, and whether the signal went.
+Read the levels once after `new`, and again whenever a report's `has_new_levels()` is true.
+`set_address` returns a `Report` too, which is empty unless the change skipped a frame.
+
+To log why the lamp went dark, use the report's `signal_went`. It's true once each time the signal
+becomes `:gone`, in that call's report, even if the same call brings it back. The report's `signal`
+gives only the state that the call ends in, and only if that differs from the state before it.
 
 ## The line
 
@@ -175,6 +179,8 @@ that starts a fade back visits every level. A change of address visits every cha
   or the signal becomes `:gone`.
 - No level changes unless `has_new_levels()` is true.
 - A call reports the signal's state just when it differs from the state before the call.
+- `signal_went` is true just in the call in which the signal goes, even if that call brings it back.
+  An extra tick can bring that report forward, but can't hide or repeat it.
 - A command fires exactly when the rules above say. It never fires before its value has been in every
   sound frame for the full time, with no other value in a short one. It has to be let go before it
   fires again, even across signal loss, and after a restart or a change of address. Only the commands
@@ -190,9 +196,9 @@ events. Those about a series of calls are in proved.stet.
 
 ## Where the proofs stop
 
-- **Time only passes when you call `receive`, and a report gives only the state that the call ends
-  in.** The signal can go from `:present` to `:gone` with no report of `:lost`. A loss that starts and
-  ends within one call isn't reported at all, though it restarts a hold, and can start a fade back.
+- **Time only passes when you call `receive`.** The signal can go from `:present` to `:gone` with no
+  report of `:lost`. If it's only lost, and returns within one call, that isn't reported at all, though
+  it restarts a hold.
 - **A hold is judged by sound and short frames alone.** Nothing is proved about what else was on the
   wire, and sound frames can be 250 ms apart. Say that a frame comes every 25 ms, and every eighth is
   sound and has the reset value. The reset fires, even if the other seven had 0 on the control

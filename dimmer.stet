@@ -238,6 +238,7 @@ pub fn Receiver.receive(edit self, event: Event, elapsed: Span) -> Report {
   var report = Report {}
   signal_before = @signal()
   report.has_fade_step = @pass(elapsed)
+  report.signal_went = @signal() == :gone and signal_before != :gone
   match @line.hear(event, elapsed) {
     :nothing => {}
     :skipped(reason) => report.frame = :skipped(reason)
@@ -259,7 +260,6 @@ pub fn Receiver.receive(edit self, event: Event, elapsed: Span) -> Report {
   }
 
   if @signal() != signal_before { report.signal = @signal() }
-  report.signal_went = report.signal == :gone
   report
 }
 
