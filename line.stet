@@ -100,14 +100,28 @@ fn Line.hear_byte(edit self, value: u8, interval: Duration) -> Step {
       @phase = :wants_level
       :nothing
     }
-    :wants_level | :unread => {
-      if not (earliest_level_byte <= interval <= latest_level_byte) { return @skip(:mistimed) }
-      (slot, is_read) = (@next_slot, @phase == :wants_level)
-      is_last = slot >= @last_slot  // A move can leave the count past the last slot.
-      if is_last { @phase = :wants_break } else { @next_slot += 1 }
-      if is_read { :slot(slot, value) } else if is_last { :passed_unread } else { :nothing }
+    :wants_level => {
+      if not is_level_on_time(interval) { return @skip(:mistimed) }
+      slot = @next_slot
+      if slot < @last_slot { @next_slot += 1 } else { @phase = :wants_break }
+      :slot(slot, value)
+    }
+    :unread => {
+      if not is_level_on_time(interval) { return @skip(:mistimed) }
+      if @next_slot < @last_slot {
+        @next_slot += 1
+        return :nothing
+      }
+
+      // This byte is the last slot, or comes after it if a move made that earlier.
+      @phase = :wants_break
+      :passed_unread
     }
   }
+}
+
+fn is_level_on_time(interval: Duration) -> Bool {
+  earliest_level_byte <= interval <= latest_level_byte
 }
 
 fn Line.start(edit self) -> Step {
