@@ -20,11 +20,20 @@ expect_output() {
   printf "$2" | diff - printed.txt
 }
 
-# Four presses of the button, from two short of the last address that fits.
+if [ -n "$(example 3)" ]; then
+  echo "README.md has an example that this script doesn't run."
+  exit 1
+fi
+
+example 1 > first.stet
+expect_output first.stet '0 32768\n255 4660\n'
+
+# Four presses of the button, from two short of the last address that fits. With `fails nothing`, the
+# example only compiles if no refusal, at any address, can get out of it.
 cat > press.stet <<END
 import stage/dimmer { Control, Fixture, Level, Receiver }
 
-fn press(edit receiver: Receiver) {
+fn press(edit receiver: Receiver) fails nothing {
 $(example 2 | sed 's/^./  &/')
 }
 
