@@ -111,7 +111,9 @@ for letting go, and a desk that lets go for only one frame gets no second reset.
 **Changing the address.** Call `set_address` as often as you like, as for each press of a button:
 
 ```stet
-report = receiver.set_address(receiver.address + 1)
+_ = receiver.set_address(receiver.address + 1) catch fault {
+  Log.line("{fault}")  // The fixture doesn't fit there, so the address stays as it was.
+}
 ```
 
 It takes effect at once, and the next frame that's applied sets the levels from the new address. The
@@ -215,7 +217,7 @@ events. Those about a series of calls are in proved.stet.
 
 ## What's only tested
 
-- The wording of a `BadFixture`.
+- The wording of a `BadFixture`, and that this page's examples run as shown.
 - That, with fade times, `has_new_levels()` is true just when a frame is applied, the signal becomes
   `:gone` or a running fade reaches another millisecond, and that `is_fading()` is false whenever
   no fade is running.
