@@ -213,7 +213,9 @@ events. Those about a series of calls are in proved.stet.
 - The proof about missing bytes and breaks is for a cable with no other fault, and leaves out one
   that's only partly lost. A short circuit as long as a break, then an outage, and then a 0 at the
   right time look just like the start of a frame. The levels and the control byte would come from the
-  wrong slots.
+  wrong slots. **That outage can be a single lost byte.** Say that a lamp is on slot 1, and bytes come
+  every 70 us. The desk sends 10, four bytes that a short of 280 us covers, and then 77, 0 and 255. If
+  the 77 is silently lost, the lamp goes to 255.
 
 ## What's only tested
 

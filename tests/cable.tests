@@ -2,7 +2,8 @@
 // a level that was never sent, so each is tried at every place in a pair of frames.
 
 import dimmer { Event, Fixture, Level, Receiver }
-import ./helpers { levels }
+import ../desk { Timed }
+import ./helpers { levels, play }
 
 data Sent { event: Event, start: Duration, end: Duration }
 
@@ -60,4 +61,22 @@ test "no short circuit makes a level that wasn't sent, even if it's as long as a
       _ = expect_only_sent_levels(before + [short] + sent.filter(other => other.start >= end))
     }
   }
+}
+
+// README.md gives this as a limit of the timing scheme.
+test "a short circuit and then one lost byte can pass for the start of a frame" {
+  is_lost = each(false, true)
+  events: List<Timed> = [
+    Timed { event: :low(300us), elapsed: 300us },
+    Timed { event: :byte(0), elapsed: 135us },
+    Timed { event: :byte(10), elapsed: 70us },
+    Timed { event: :low(280us), elapsed: 280us },
+    Timed { event: if is_lost { :tick } else { :byte(77) }, elapsed: 70us },
+    Timed { event: :byte(0), elapsed: 70us },
+    Timed { event: :byte(255), elapsed: 70us },
+  ]
+
+  var receiver = Receiver.new(Fixture { levels: [Level { coarse: 1 }] }, 1)
+  _ = play(edit receiver, events)
+  expect receiver.level(0) == if is_lost { 255 } else { 10 }
 }
