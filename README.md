@@ -5,6 +5,9 @@ counts slots, keeps only your fixture's channels, and applies them all at once w
 arrived in a sound frame. It also handles signal loss, with fades, and commands that have to be
 held, such as reset. It does no I/O and reads no clock.
 
+**It can't yet be built for a microcontroller, or for any 32-bit processor,** since Stet has no target
+for them.
+
 Add it to a project with `stet add PATH/TO/THIS/FOLDER stage/dimmer`.
 
 ```stet
