@@ -165,10 +165,9 @@ that starts a fade back visits every level. A change of address visits every cha
   two of its frames or shift a slot, even if the UART reports nothing.
 - Each frame gets exactly one verdict, by the next break at the latest. A skipped frame is reported
   by the first event or change of address that spoils it, with the right reason.
-- An event that doesn't apply a frame fires no command, and changes no level's target. Unless it
-  counts a frame for the signal, it does just what a tick would to the levels and the signal. So a
-  frame with a line error before the last channel does no more than silence, however the address
-  changes.
+- An event that doesn't apply a frame fires no command. Unless it counts a frame for the signal, it
+  does just what a tick would to the levels and the signal. So a frame with a line error before the
+  last channel does no more to them than silence, however the address changes.
 - Only the fixture's own channels are stored. The value of any other byte leaves no trace in the
   receiver, apart from whether a type byte was 0.
 - The signal is `:lost` and `:gone` at exactly the times given above, and the next sound frame brings
