@@ -184,6 +184,8 @@ fn step(call: Call, edit receiver: Receiver, before: ProofOnly<Listener>) -> Rep
   proved require keeps_up(receiver, before)
 
   spec after = before.after(call)
+
+  // An event and a change of address have separate arguments.
   claim keeps_up(receiver, after) by { cases call }
   claim (result.frame == :applied) == before.is_completed_by(call) by { cases call }
   claim reason_in(result) == before.spoiler(call) by { cases call }
@@ -349,6 +351,9 @@ pub fn the_light_follows_the_latest_sound_frame(
   spec start = place_of(receiver)
   for at, call in calls {
     invariant receiver.is_for(fixture)
+
+    // Without this, the proof takes a long search.
+    invariant keeps_up(receiver, listen(calls[..at], start))
     invariant (receiver.signal() == :waiting) == (latest_look(calls[..at], fixture, start) is none)
     invariant if latest_look(calls[..at], fixture, start) is some(look) {
       receiver.silence() == look.age and every i, level in fixture.levels {
@@ -570,6 +575,10 @@ pub fn levels_follow_their_fades(
   }
 
   spec fade = due_fade(calls, fixture, start, level)
+
+  // The invariant fixes the fade, and the fade fixes the level.
+  prove follows(receiver, index, level, fade)
+  prove receiver.level(index) == fade.value()
   proof_only(
     start.is_for(fixture, address)
       and receiver.level(index) == fade.value()
@@ -644,11 +653,7 @@ fn play_to_both(edit a: Receiver, edit b: Receiver, calls: [Call]) {
   proved require a.acts_like(b)
   claim a.acts_like(b)
 
-  for call in calls {
-    invariant a.acts_like(b)
-
-    make_of_both(call, edit a, edit b)
-  }
+  for call in calls { make_of_both(call, edit a, edit b) }
 }
 
 fn make_of_both(call: Call, edit a: Receiver, edit b: Receiver) {
@@ -678,6 +683,7 @@ pub fn skipped_frames_are_as_silence(
   spec var listener: Listener = before
   spec var has_counted = false
   for call in calls {
+    // The listener only knows which frames count while the receiver keeps up with it.
     invariant keeps_up(busy, listener)
     invariant has_counted or busy.lights_like(silent)
 
