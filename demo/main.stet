@@ -41,7 +41,8 @@ fn Light.handle(edit self, event: Event, elapsed: dimmer.Span) {
   @now += elapsed
   report = @receiver.receive(event, elapsed)
   if report.frame is some(:skipped(reason)) { @say("frame skipped: {reason}") }
-  if report.signal is some(signal) { @say("signal {signal}") }
+  if report.signal_went { @say("signal gone") }  // The same call may have brought it back.
+  if report.signal is some(signal) and signal != :gone { @say("signal {signal}") }
   if report.command is some(index) { @say("command: {Action.all[index]}") }
   if report.has_new_levels() { @drive_outputs() }
 }

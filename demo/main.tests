@@ -29,6 +29,20 @@ test "the light is at home before the desk comes up" {
   expect stdout.out.utf8_lossy().lines()[0] == "  0.000 s  intensity 0, pan 32768"
 }
 
+test "the log says once that the signal went, even if the same call brings it back" {
+  // The fixture's last channel comes 5.635 ms into a frame.
+  pause = each(2.244375s, 3s)
+  var stdout = FakeStdout.new()
+  with Console = edit stdout {
+    var light = Light.new()
+    light.watch("A frame.", desk.frame(look(255, 0)[..104]))
+    light.handle(:tick, pause)
+    light.watch("Another.", desk.frame(look(255, 0)))
+  }
+
+  expect stdout.out.utf8_lossy().count("signal gone") == 1
+}
+
 fn Light.expect_to_be_current(self) {
   expect @outputs == "intensity {@receiver.level(0)}, pan {@receiver.level(1)}"
 }
