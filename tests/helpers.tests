@@ -4,6 +4,9 @@
 import dimmer { Command, Control, Event, Fixture, Level, Receiver, Report, Signal, Span, Verdict }
 import ../desk { Timed }
 
+// The reset comes first in each fixture's list of commands.
+pub const reset = 0
+
 // Intensity and pan, and a reset on channel 4.
 pub fn spot(loss_delay: Span = 0s, fade_home: Span = 0s, fade_back: Span = 0s) -> Fixture {
   Fixture {
@@ -43,7 +46,9 @@ pub type Rig {
   pub readonly receiver: Receiver,
   pub readonly reports: List<(Duration, Report)> = [],  // Those that said something, and when.
   planned: Deque<(Duration, Event)> = Deque(),
-  now: Duration = -4s,  // Power-up is early, so that a test can set the scene before time 0.
+  now: Duration = -4s,       // Power-up is early, so that a test can set the scene before time 0.
+  frame_at: Duration = -4s,  // The latest frame's time.
+  fired: List<(Size, Duration)> = [],
 }
 
 pub fn Rig.new(fixture: Fixture, address: Int = 1) -> Rig {
@@ -94,6 +99,12 @@ pub fn Rig.signals(edit self) -> List<Signal> {
   @reports.filter_map(((_, report)) => report.signal)
 }
 
+// Plays the rest of the plan, and returns every command that has fired, with its frame's time.
+pub fn Rig.firings(edit self) -> List<(Size, Duration)> {
+  @play_the_rest()
+  @fired
+}
+
 fn Rig.play_the_rest(edit self) {
   if @planned.last() is some((end, _)) { @play_until(end) }
 }
@@ -107,6 +118,8 @@ fn Rig.play_until(edit self, end: Duration) {
 
 fn Rig.hear(edit self, event: Event, at: Duration) -> Report {
   report = @receiver.receive(event, at - replace(edit @now, at))
+  if event is :low(_) { @frame_at = at }
+  if report.command is some(index) { @fired.push((index, @frame_at)) }
   @record(report)
   report
 }
