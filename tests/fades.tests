@@ -1,6 +1,6 @@
 import dimmer { Command, Control, Fixture, Level, Receiver, Signal, Verdict }
 import ../desk { Timed }
-import ./helpers { Rig, levels, play, quiet, reset }
+import ./helpers { Rig, levels, play, quiet, reset, spoiled }
 
 // Intensity, pan, tilt and gobo.
 fn fading_head(loss_delay: Duration = 2s) -> Fixture {
@@ -65,10 +65,10 @@ test "spoiled frames do no more to a fade than silence" {
     (6.249999s, :gone, [1, 32768, 28, 0], true),
     (6.25s, :gone, [0, 32768, 28, 0], false),
   )
-  var rig = settled(), spoiled = frame(second_look)
-  spoiled[7].event = :error
-  rig.plan_every(25ms, spoiled, 25ms - lag, at - 1ms - lag)
-  rig.plan(spoiled, at - lag)
+  var rig = settled()
+  noisy = spoiled(frame(second_look))
+  rig.plan_every(25ms, noisy, 25ms - lag, at - 1ms - lag)
+  rig.plan(noisy, at - lag)
   expect rig.read(at) == (signal, due) and rig.receiver.is_fading() == is_fading
 }
 

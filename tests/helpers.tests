@@ -22,6 +22,15 @@ pub fn frame_a(slot_4: u8 = 0, slot_8: u8 = 0) -> List<Timed> {
   desk.frame([200, 3, 232, slot_4, 100, 234, 96, slot_8])
 }
 
+// For a fixture with its control channel in slot 1, and a level in slot 2.
+pub fn control_frame(value: u8) -> List<Timed> { desk.frame([value, 0]) }
+
+// Puts a line error in place of a frame's last byte.
+pub fn spoiled(take frame: List<Timed>) -> List<Timed> {
+  frame[frame.size - 1].event = :error
+  frame
+}
+
 // Returns the reports that said something.
 pub fn play(edit receiver: Receiver, events: [Timed]) -> List<Report> {
   var reports = List<Report>()

@@ -1,87 +1,104 @@
-// A command is let go by two sound frames in a row outside its range. Frames are numbered from 1 at
-// power-up, skipped ones too, and one starts every 25 ms.
+// A command is let go by two sound frames in a row outside its range. A frame comes every 25 ms.
 
-import dimmer { Command, Control, Fixture, Level, Receiver }
-import ../desk { Timed }
-import ./helpers { quiet }
+import dimmer { Command, Control, Fixture, Level }
+import ../desk
+import ./helpers { Rig, control_frame, reset, spoiled }
 
-const reset = 0
 const flash = 1
 
-// The desk's timing, and then enough quiet to make up 25 ms.
-fn frame(slots: [u8]) -> List<Timed> { desk.frame(slots) + quiet(25ms - 435us - slots.size * 50us) }
-
-// Sound frames with this value on the control channel.
-fn sound(count: Size, value: u8) -> List<Timed> {
-  List.filled(count, value).flat_map(each => frame([each, 0]))
-}
-
-// The control byte arrives, and then there's a line error in place of channel 2.
-fn spoiled(value: u8) -> List<Timed> {
-  var events = frame([value, 0])
-  events[3].event = :error
-  events
-}
-
-// Returns each command that fires after power-up, with the number of its frame.
-fn firings(events: [Timed]) -> List<(Size, Int)> {
+fn powered_up() -> Rig {
   commands = [Command { low: 200, high: 209, hold: 3s }, Command { low: 50, high: 59, hold: 0s }]
-  fixture = Fixture { levels: [Level { coarse: 2 }], control: Control { channel: 1, commands } }
-  var receiver = Receiver.new(fixture, 1), fired = List<(Size, Int)>(), number = 0
-  for timed in events {
-    if timed.event is :low(_) { number += 1 }
-    report = receiver.receive(timed.event, timed.elapsed)
-    if report.command is some(index) { fired.push((index, number)) }
-  }
-
-  fired
+  Rig.new(Fixture { levels: [Level { coarse: 2 }], control: Control { channel: 1, commands } })
 }
 
-// 202 frames, in which a reset fires on frame 123 and is then left held.
-fn first_reset() -> List<Timed> { sound(2, 0) + sound(200, 200) }
+// A reset fires at 3.05 s, and is then left held. The next frame is due at 5.05 s.
+fn after_a_reset() -> Rig {
+  var rig = powered_up()
+  rig.plan_every(25ms, control_frame(0), 0s, 25ms)
+  rig.plan_every(25ms, control_frame(200), 50ms, 5.025s)
+  rig
+}
 
 test "one stray frame doesn't let a held reset fire again" {
-  expect firings(first_reset() + sound(1, 72) + sound(200, 200)) == [(reset, 123)]
+  var rig = after_a_reset()
+  rig.plan(control_frame(72), 5.05s)
+  rig.plan_every(25ms, control_frame(200), 5.075s, 10.05s)
+  expect rig.firings() == [(reset, 3.05s)]
 }
 
 test "two frames of another value allow a second reset" {
-  expect firings(first_reset() + sound(2, 0) + sound(200, 200)) == [(reset, 123), (reset, 325)]
+  var rig = after_a_reset()
+  rig.plan_every(25ms, control_frame(0), 5.05s, 5.075s)
+  rig.plan_every(25ms, control_frame(200), 5.1s, 10.075s)
+  expect rig.firings() == [(reset, 3.05s), (reset, 8.1s)]
 }
 
 test "one frame of another value doesn't allow a reset after power-up" {
-  expect firings(sound(10, 200) + sound(1, 72) + sound(200, 200)) == []
-  expect firings(sound(1, 0) + sound(200, 200)) == []
+  (stray_at, stray): (Duration, u8) = each((250ms, 72), (0s, 0))
+  var rig = powered_up()
+  if stray_at > 0s {
+    rig.plan_every(25ms, control_frame(200), 0s, stray_at - 25ms)
+  }
+
+  rig.plan(control_frame(stray), stray_at)
+  rig.plan_every(25ms, control_frame(200), stray_at + 25ms, stray_at + 5s)
+  expect rig.firings() == []
 }
 
 test "a stray frame restarts a hold, and the command stays let go" {
-  expect firings(sound(2, 0) + sound(100, 200) + sound(1, 72) + sound(200, 200)) == [(reset, 224)]
+  var rig = powered_up()
+  rig.plan_every(25ms, control_frame(0), 0s, 25ms)
+  rig.plan_every(25ms, control_frame(200), 50ms, 2.525s)
+  rig.plan(control_frame(72), 2.55s)
+  rig.plan_every(25ms, control_frame(200), 2.575s, 7.55s)
+  expect rig.firings() == [(reset, 5.575s)]
 }
 
 test "a skipped frame isn't one of the two" {
-  between = sound(1, 0) + frame([0]) + spoiled(0)
-  expect firings(first_reset() + between + sound(200, 200)) == [(reset, 123)]
+  var rig = after_a_reset()
+  rig.plan(control_frame(0), 5.05s)
+  rig.plan(desk.frame([0]), 5.075s)
+  rig.plan(spoiled(control_frame(0)), 5.1s)
+  rig.plan_every(25ms, control_frame(200), 5.125s, 10.1s)
+  expect rig.firings() == [(reset, 3.05s)]
 }
 
 test "neither a skipped frame nor a loss of signal breaks the row" {
-  between = sound(1, 0) + spoiled(200) + quiet(5s) + sound(1, 72)
-  expect firings(first_reset() + between + sound(200, 200)) == [(reset, 123), (reset, 326)]
+  var rig = after_a_reset()
+  rig.plan(control_frame(0), 5.05s)
+  rig.plan(spoiled(control_frame(200)), 5.075s)
+  expect rig.tick(10.099s).signal == :gone
+  rig.plan(control_frame(72), 10.1s)
+  rig.plan_every(25ms, control_frame(200), 10.125s, 15.1s)
+  expect rig.firings() == [(reset, 3.05s), (reset, 13.125s)]
 }
 
 test "each command is let go by itself, and a frame in its range breaks its row" {
-  between = sound(1, 50) + sound(1, 200) + sound(1, 50)
-  expect firings(first_reset() + between + sound(200, 200) + sound(1, 50))
-    == [(reset, 123), (flash, 203), (flash, 406)]
+  var rig = after_a_reset()
+  rig.plan(control_frame(50), 5.05s)
+  rig.plan(control_frame(200), 5.075s)
+  rig.plan(control_frame(50), 5.1s)
+  rig.plan_every(25ms, control_frame(200), 5.125s, 10.1s)
+  rig.plan(control_frame(50), 10.125s)
+  expect rig.firings() == [(reset, 3.05s), (flash, 5.05s), (flash, 10.125s)]
 }
 
 test "another command's value counts as one of the two" {
-  between = sound(1, 0) + sound(1, 50)
-  expect firings(first_reset() + between + sound(200, 200))
-    == [(reset, 123), (flash, 204), (reset, 325)]
+  var rig = after_a_reset()
+  rig.plan(control_frame(0), 5.05s)
+  rig.plan(control_frame(50), 5.075s)
+  rig.plan_every(25ms, control_frame(200), 5.1s, 10.075s)
+  expect rig.firings() == [(reset, 3.05s), (flash, 5.075s), (reset, 8.1s)]
 }
 
 test "no stray value, however often it comes, repeats a held reset or allows one after a restart" {
-  stray = sound(1, u8(each(0..256)))
-  held = stray + sound(1, 200) + stray + sound(130, 200) + stray + sound(130, 200)
-  expect firings(first_reset() + held).filter(((command, _)) => command == reset) == [(reset, 123)]
-  expect not firings(held).any(((command, _)) => command == reset)
+  (has_fired, stray) = (each(true, false), u8(each(0..256)))
+  var rig = if has_fired { after_a_reset() } else { powered_up() }
+  for (stray_at, held_until) in [(5.05s, 5.075s), (5.1s, 8.35s), (8.375s, 11.625s)] {
+    rig.plan(control_frame(stray), stray_at)
+    rig.plan_every(25ms, control_frame(200), stray_at + 25ms, held_until)
+  }
+
+  resets = rig.firings().filter(((command, _)) => command == reset)
+  expect resets == if has_fired { [(reset, 3.05s)] } else { [] }
 }
