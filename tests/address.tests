@@ -74,12 +74,8 @@ test "the control channel moves too" {
   rig.plan(frame_a(), 0s)
   expect rig.set_address(5, 10ms) == Report {}
   rig.plan_every(25ms, frame_a(), 25ms, 75ms)
-  rig.plan_every(
-    25ms,
-    if is_on_new_slot { frame_a(slot_8: 200) } else { frame_a(slot_4: 200) },
-    100ms,
-    3s,
-  )
+  held = if is_on_new_slot { frame_a(slot_8: 200) } else { frame_a(slot_4: 200) }
+  rig.plan_every(25ms, held, 100ms, 3s)
   expect rig.firings() == if is_on_new_slot { [(reset, 1.1s)] } else { [] }
 }
 

@@ -1,4 +1,5 @@
-// What a frame still does for the signal, once a change of address has skipped it.
+// A change of address overtakes a frame if it comes too late for that frame to be read. The frame
+// is skipped, but may still count for the signal.
 
 import dimmer { Event, Fixture, Level, Report }
 import ../desk
@@ -17,7 +18,7 @@ test "one press doesn't black the lamp out, with a frame every 200 ms" {
   expect rig.verdicts() == [:applied, :skipped(:address_changed), :applied]
 }
 
-test "a skipped frame counts once, at the last channel of the new address" {
+test "an overtaken frame counts once, at the last channel of the new address" {
   var rig = Rig.new(spot())
   rig.plan_every(200ms, frame_a(), 0s, 200ms)
   expect rig.set_address(2, 200.25ms) == skip_report
@@ -25,7 +26,7 @@ test "a skipped frame counts once, at the last channel of the new address" {
   expect rig.read(450.386ms) == (:gone, [0, 32768])
 }
 
-test "a skipped frame doesn't count if it goes wrong or ends before the last channel" {
+test "an overtaken frame doesn't count if it goes wrong or ends before the last channel" {
   var rig = Rig.new(spot()), second = frame_a()
   match each(0..5) {
     0 => second[6].event = :error
@@ -56,7 +57,7 @@ test "turning a knob doesn't black a wide fixture out" {
   expect rig.read(3.002s) == (:present, lit) and rig.signals() == [:present]
 }
 
-test "if the new last channel has passed, a skipped frame counts at its next byte" {
+test "if the new last channel has passed, an overtaken frame counts at its next byte" {
   var rig = Rig.new(spot(), 5)
   rig.plan_every(200ms, frame_a(), 0s, 200ms)
   expect rig.set_address(1, 200.4ms) == skip_report
@@ -65,7 +66,7 @@ test "if the new last channel has passed, a skipped frame counts at its next byt
   expect rig.verdicts() == [:applied, :skipped(:address_changed)]
 }
 
-test "a second change moves where a skipped frame counts, but doesn't have it read" {
+test "a second change moves where an overtaken frame counts, but doesn't have it read" {
   var rig = Rig.new(spot())
   rig.plan_every(200ms, frame_a(), 0s, 200ms)
   expect rig.set_address(2, 200.25ms) == skip_report
@@ -75,7 +76,7 @@ test "a second change moves where a skipped frame counts, but doesn't have it re
   expect rig.verdicts() == [:applied, :skipped(:address_changed)]
 }
 
-test "a skipped frame brings a lost signal back, with no new levels" {
+test "an overtaken frame brings a lost signal back, with no new levels" {
   var rig = Rig.new(spot(loss_delay: 2s))
   rig.plan_every(1s, frame_a(), 0s, 1s)
   expect rig.set_address(2, 1000.25ms) == skip_report
@@ -86,7 +87,7 @@ test "a skipped frame brings a lost signal back, with no new levels" {
   expect rig.read(3.251s) == (:gone, [0, 32768])
 }
 
-test "a skipped frame doesn't bring back a signal that's gone" {
+test "an overtaken frame doesn't bring back a signal that's gone" {
   // The earlier time has it go in the very call that brings the last channel.
   second = each(3s, 2249.951ms)
   var rig = Rig.new(spot(loss_delay: 2s))
@@ -95,7 +96,7 @@ test "a skipped frame doesn't bring back a signal that's gone" {
   expect rig.read(second + 1ms) == (:gone, [0, 32768])
 }
 
-test "a skipped frame doesn't end the wait for the first signal" {
+test "an overtaken frame doesn't end the wait for the first signal" {
   var rig = Rig.new(spot(loss_delay: 2s))
   rig.plan(frame_a(), 0s)
   expect rig.set_address(2, 0.25ms) == skip_report
