@@ -143,6 +143,24 @@ fn numbered_levels(address: Int) -> List<u16> {
   [u16(address), u16((address + 1) * 256 + address + 2)]
 }
 
+test "a change is in time until the first channel that the fixture uses" {
+  var rig = Rig.new(Fixture { levels: [Level { coarse: 4 }], loss_delay: 0s })
+  rig.plan(frame_a(), 0s)
+  expect rig.set_address(2, 0.3ms) == Report {}
+  expect rig.read(0.385ms) == (:present, [100])
+  expect rig.reports == [(0.385ms, Report { frame: :applied, signal: :present })]
+}
+
+test "a change of address doesn't make a frame of another type count" {
+  var rig = Rig.new(spot())
+  rig.plan(frame_a(), 0s)
+  rig.plan(frame_a(frame_type: 23), 200ms)
+  expect rig.set_address(2, 200.25ms) == Report {}
+  expect rig.read(250.335ms) == (:present, [200, 1000])
+  expect rig.read(250.336ms) == (:gone, [0, 32768])
+  expect rig.verdicts() == [:applied, :skipped(:other_type(23))]
+}
+
 fn refusal_of_new(fixture: Fixture, address: Int) -> BadFixture? {
   _ = Receiver.new(fixture, address) catch fault { return fault }
   none

@@ -18,8 +18,8 @@ pub fn spot(loss_delay: Span = 0s, fade_home: Span = 0s, fade_back: Span = 0s) -
 
 // A spot reads this as (200, 1000) at address 1, where its control channel is slot 4, and as
 // (100, 60000) at address 5, where that's slot 8.
-pub fn frame_a(slot_4: u8 = 0, slot_8: u8 = 0) -> List<Timed> {
-  desk.frame([200, 3, 232, slot_4, 100, 234, 96, slot_8])
+pub fn frame_a(slot_4: u8 = 0, slot_8: u8 = 0, frame_type: u8 = 0) -> List<Timed> {
+  desk.frame([200, 3, 232, slot_4, 100, 234, 96, slot_8], frame_type)
 }
 
 // For a fixture with its control channel in slot 1, and a level in slot 2.

@@ -3,7 +3,7 @@
 
 import dimmer { Event, Fixture, Level, Report }
 import ../desk
-import ./helpers { Rig, frame_a, spot }
+import ./helpers { Rig, frame_a, reset, spot }
 
 const skip_report = Report { frame: :skipped(:address_changed) }
 
@@ -111,4 +111,42 @@ test "a higher address still makes one wait longer, which a frame every 240 ms c
   expect rig.read(250.336ms) == (:gone, [0, 32768])
   expect rig.read(265.734ms) == (:gone, [0, 32768])
   expect rig.read(265.735ms) == (:present, [200, 51400])
+}
+
+test "an overtaken frame isn't one of the two that let go" {
+  (held_from, fires) = each((75ms, false), (100ms, true))
+  var rig = Rig.new(spot(), 5)
+  rig.plan_every(25ms, frame_a(), 0s, held_from - 25ms)
+  rig.plan_every(25ms, frame_a(slot_4: 200), held_from, 3s)
+  expect rig.set_address(1, 25.25ms) == skip_report
+  expect rig.firings() == if fires { [(reset, 1.1s)] } else { [] }
+  expect rig.reports.has((1100.335ms, Report { frame: :applied, command: reset })) == fires
+}
+
+test "a fade home is timed from an overtaken frame that counted" {
+  var rig = Rig.new(spot(fade_home: 4s))
+  rig.plan_every(200ms, frame_a(), 0s, 200ms)
+  expect rig.set_address(2, 200.25ms) == skip_report
+  expect rig.read(1450.384ms) == (:gone, [151, 32768])
+  expect rig.read(1450.385ms) == (:gone, [150, 32768])
+  expect rig.read(4450.384ms) == (:gone, [1, 32768]) and rig.receiver.is_fading()
+  expect rig.read(4450.385ms) == (:gone, [0, 32768]) and not rig.receiver.is_fading()
+}
+
+test "a fade back carries on through an overtaken frame" {
+  var rig = Rig.new(spot(fade_back: 1s))
+  rig.plan_every(200ms, frame_a(), 0s, 400ms)
+  expect rig.set_address(2, 200.25ms) == skip_report
+  expect rig.read(301ms) == (:present, [60, 1000]) and rig.receiver.is_fading()
+  expect rig.read(401ms) == (:present, [1, 59392]) and rig.receiver.is_fading()
+}
+
+test "going back to the old address doesn't rescue an overtaken frame" {
+  var rig = Rig.new(spot())
+  rig.plan(frame_a(), 0s)
+  rig.plan(desk.frame(List.filled(8, u8(9))), 200ms)
+  expect rig.set_address(2, 200.25ms) == skip_report
+  expect rig.set_address(1, 200.26ms) == Report {}
+  expect rig.read(450.335ms) == (:present, [200, 1000])
+  expect rig.read(450.336ms) == (:gone, [0, 32768])
 }
