@@ -13,8 +13,8 @@ fn Call.elapsed(self) -> Span {
   if self is :receive(timed) { timed.elapsed } else { 0s }
 }
 
-// A refusal reports nothing.
-fn make(call: Call, edit receiver: Receiver) -> Report {
+// Makes the call on a real receiver. A refused address reports nothing.
+fn call_receiver(call: Call, edit receiver: Receiver) -> Report {
   match call {
     :receive(timed) => receiver.receive(timed.event, timed.elapsed)
     :set_address(address) => receiver.set_address(address) catch _ { Report {} }
@@ -83,17 +83,17 @@ spec fn Place.is_for(self, fixture: Fixture, address: Int) -> Bool {
     }
 }
 
-// Where the fixture is now, and what it can use of the frame that's passing.
-spec data Listener {
+// Where the fixture is now, and what it can use of the frame that's passing, by the README's rules.
+spec data LineModel {
   place: Place,
   frame: Passing,
   unread: Passing?,  // A frame that a change skipped, while it may still count for the signal.
 }
 
-spec fn Listener.is_in_frame(self) -> Bool { @frame.is_undecided(@place.last_slot) }
+spec fn LineModel.is_in_frame(self) -> Bool { @frame.is_undecided(@place.last_slot) }
 
 // A frame outlasts a change only if it has no verdict yet, and none of the new channels has passed.
-spec fn Listener.moved_to(self, address: Int) -> Listener {
+spec fn LineModel.moved_to(self, address: Int) -> LineModel {
   distance = address - @place.address
   place = Place {
     address,
@@ -104,50 +104,54 @@ spec fn Listener.moved_to(self, address: Int) -> Listener {
   if distance == 0 or address < 1 or place.last_slot > 512 { return self }
   is_clean = @is_in_frame() and @frame.bytes.size <= place.first_slot
   unread = if @is_in_frame() and not is_clean { some(@frame) } else { @unread }
-  Listener { place, frame: Passing { ..@frame, is_clean }, unread }
+  LineModel { place, frame: Passing { ..@frame, is_clean }, unread }
 }
 
 // Whether this call brings a byte at or past the fixture's last channel, in a frame that a change
 // skipped, and that has had no fault so far and hasn't yet counted.
-spec fn Listener.is_kept_alive_by(self, call: Call) -> Bool {
+spec fn LineModel.is_kept_alive_by(self, call: Call) -> Bool {
   :receive(timed) = call else return false
   unread = @unread else return false
   frame = unread.after(timed)
   timed.event is :byte(_) and frame.is_sound() and frame.bytes.size > @place.last_slot
 }
 
-spec fn Listener.unread_after(self, timed: Timed) -> Passing? {
+spec fn LineModel.unread_after(self, timed: Timed) -> Passing? {
   unread = @unread else return none
   frame = unread.after(timed)
   is_over = timed.event is :low(_) or not frame.is_sound() or @is_kept_alive_by(:receive(timed))
   if is_over { none } else { frame }
 }
 
-spec fn Listener.after(self, call: Call) -> Listener {
+spec fn LineModel.after(self, call: Call) -> LineModel {
   match call {
-    :receive(timed) => Listener { ..self, frame: @frame.after(timed), unread: @unread_after(timed) }
+    :receive(timed) => LineModel {
+      ..self,
+      frame: @frame.after(timed),
+      unread: @unread_after(timed),
+    }
     :set_address(address) => @moved_to(address)
   }
 }
 
-spec fn listen(calls: [Call], start: Place) -> Listener {
-  last = calls.last() else return Listener { place: start, frame: no_frame(), unread: none }
-  listen(calls[..calls.size - 1], start).after(last)
+spec fn line_after(calls: [Call], start: Place) -> LineModel {
+  last = calls.last() else return LineModel { place: start, frame: no_frame(), unread: none }
+  line_after(calls[..calls.size - 1], start).after(last)
 }
 
 // Whether this call brings the fixture's last channel, in a sound frame.
-spec fn Listener.is_completed_by(self, call: Call) -> Bool {
+spec fn LineModel.is_completed_by(self, call: Call) -> Bool {
   :receive(timed) = call else return false
   frame = @frame.after(timed)
   timed.event is :byte(_) and frame.is_sound() and frame.bytes.size == @place.last_slot + 1
 }
 
 spec fn applies_frame(calls: [Call], start: Place) -> Bool {
-  calls.last() is some(last) and listen(calls[..calls.size - 1], start).is_completed_by(last)
+  calls.last() is some(last) and line_after(calls[..calls.size - 1], start).is_completed_by(last)
 }
 
 spec fn keeps_alive(calls: [Call], start: Place) -> Bool {
-  calls.last() is some(last) and listen(calls[..calls.size - 1], start).is_kept_alive_by(last)
+  calls.last() is some(last) and line_after(calls[..calls.size - 1], start).is_kept_alive_by(last)
 }
 
 // A level as the fixture's manual describes it, or -1 if the frame is too short to have it.
@@ -158,8 +162,8 @@ spec fn level_in(bytes: [u8], address: Int, level: Level) -> Int {
   Int(coarse_byte) * 256 + Int(fine_byte)
 }
 
-spec fn shows(receiver: Receiver, fixture: Fixture, listener: Listener) -> Bool {
-  (bytes, address) = (listener.frame.bytes, listener.place.address)
+spec fn shows(receiver: Receiver, fixture: Fixture, model: LineModel) -> Bool {
+  (bytes, address) = (model.frame.bytes, model.place.address)
   receiver.level_count() == fixture.levels.size and every i, level in fixture.levels {
     receiver.sent_level(i) == level_in(bytes, address, level)
       and if level.fade_back == 0s or not receiver.is_fading() {
@@ -168,19 +172,19 @@ spec fn shows(receiver: Receiver, fixture: Fixture, listener: Listener) -> Bool 
   }
 }
 
-spec fn keeps_up(receiver: Receiver, listener: Listener) -> Bool {
-  place_of(receiver) == listener.place
-    and receiver.is_in_frame() == listener.is_in_frame()
-    and receiver.is_following(listener.frame.bytes, listener.frame.quiet)
-    and receiver.is_in_unread_frame() == (listener.unread is not none)
-    and if listener.unread is some(frame) {
+spec fn keeps_up(receiver: Receiver, model: LineModel) -> Bool {
+  place_of(receiver) == model.place
+    and receiver.is_in_frame() == model.is_in_frame()
+    and receiver.is_following(model.frame.bytes, model.frame.quiet)
+    and receiver.is_in_unread_frame() == (model.unread is not none)
+    and if model.unread is some(frame) {
       frame.is_sound() and receiver.has_counted(frame.bytes, frame.quiet)
     }
 }
 
 // The step that the laws below share: a receiver that has kept up with the line still does after
 // any call, gives the verdict that's due, and restarts the signal's clock just when it should.
-fn step(call: Call, edit receiver: Receiver, before: ProofOnly<Listener>) -> Report {
+fn call_and_keep_up(call: Call, edit receiver: Receiver, before: ProofOnly<LineModel>) -> Report {
   proved require keeps_up(receiver, before)
 
   spec after = before.after(call)
@@ -195,7 +199,7 @@ fn step(call: Call, edit receiver: Receiver, before: ProofOnly<Listener>) -> Rep
     receiver.silence() == if counts { 0s } else { (old receiver).silence() + call.elapsed() }
   }
 
-  make(call, edit receiver)
+  call_receiver(call, edit receiver)
 }
 
 // Whatever came before, a frame is applied exactly when it's sound as far as the fixture's last
@@ -212,17 +216,21 @@ pub fn sound_frames_set_the_levels(
   spec start = place_of(receiver)
   for at, call in calls {
     invariant receiver.is_for(fixture)
-    invariant keeps_up(receiver, listen(calls[..at], start))
+    invariant keeps_up(receiver, line_after(calls[..at], start))
     invariant is_applied == applies_frame(calls[..at], start)
-    invariant if is_applied { shows(receiver, fixture, listen(calls[..at], start)) }
+    invariant if is_applied { shows(receiver, fixture, line_after(calls[..at], start)) }
 
-    is_applied = step(call, edit receiver, proof_only(listen(calls[..at], start))).frame == :applied
+    is_applied = call_and_keep_up(
+      call,
+      edit receiver,
+      proof_only(line_after(calls[..at], start)),
+    ).frame == :applied
   }
 
   proof_only(
     start.is_for(fixture, address)
       and is_applied == applies_frame(calls, start)
-      and if is_applied { shows(receiver, fixture, listen(calls, start)) }
+      and if is_applied { shows(receiver, fixture, line_after(calls, start)) }
   )
 }
 
@@ -291,7 +299,7 @@ spec fn event_in(call: Call) -> Timed {
 pub proof fn changes_of_address_make_no_frames(calls: [Call], heard: [Timed], start: Place) {
   require heard.size == calls.size and every i in 0..calls.size { heard[i] == event_in(calls[i]) }
 
-  spec now = listen(calls, start)
+  spec now = line_after(calls, start)
   claim if now.frame.is_clean { now.frame == passing(heard) }
   claim if applies_frame(calls, start) { completes_frame(heard, now.place.last_slot) }
   claim if now.unread is some(frame) { frame == passing(heard) and frame.is_sound() }
@@ -301,7 +309,7 @@ pub proof fn changes_of_address_make_no_frames(calls: [Call], heard: [Timed], st
   }
 
   claim if (every i in 0..calls.size { calls[i] is :receive(_) }) {
-    now == Listener { place: start, frame: passing(heard), unread: none }
+    now == LineModel { place: start, frame: passing(heard), unread: none }
   }
 
   if calls.size > 0 {
@@ -316,7 +324,7 @@ spec data Look { bytes: [u8], address: Int, age: Duration }
 spec fn latest_look(calls: [Call], fixture: Fixture, start: Place) -> Look? {
   last = calls.last() else return none
   if applies_frame(calls, start) {
-    now = listen(calls, start)
+    now = line_after(calls, start)
     return Look { bytes: now.frame.bytes, address: now.place.address, age: 0s }
   }
 
@@ -353,7 +361,7 @@ pub fn the_light_follows_the_latest_sound_frame(
     invariant receiver.is_for(fixture)
 
     // Without this, the proof takes a long search.
-    invariant keeps_up(receiver, listen(calls[..at], start))
+    invariant keeps_up(receiver, line_after(calls[..at], start))
     invariant (receiver.signal() == :waiting) == (latest_look(calls[..at], fixture, start) is none)
     invariant if latest_look(calls[..at], fixture, start) is some(look) {
       receiver.silence() == look.age and every i, level in fixture.levels {
@@ -361,7 +369,7 @@ pub fn the_light_follows_the_latest_sound_frame(
       }
     }
 
-    _ = step(call, edit receiver, proof_only(listen(calls[..at], start)))
+    _ = call_and_keep_up(call, edit receiver, proof_only(line_after(calls[..at], start)))
   }
 
   spec latest = latest_look(calls, fixture, start)
@@ -377,41 +385,42 @@ pub fn the_light_follows_the_latest_sound_frame(
 
 // How far a healthy desk has got with its frame. It sends full, faultless level frames, whose
 // breaks end at most 200 ms apart.
-data Desk {
+data HealthyTraffic {
   bytes: Int,   // The type byte and 512 slots make a full frame.
   quiet: Span,  // The time since the break or the latest byte.
   since_break: Span,
 } where 0 <= bytes <= 513
 
 // It's held to nothing until its next break, except that the break comes in time.
-const between_frames = Desk { bytes: 513, quiet: 0s, since_break: 0s }
+const between_frames = HealthyTraffic { bytes: 513, quiet: 0s, since_break: 0s }
 
 // Returns none if the desk isn't healthy after all.
-fn Desk.after(self, call: Call) -> Desk? {
+fn HealthyTraffic.after(self, call: Call) -> HealthyTraffic? {
   :receive(timed) = call else return self
   (quiet, since_break) = (@quiet + timed.elapsed, @since_break + timed.elapsed)
   (earliest, latest) = if @bytes == 0 { (120us, 150us) } else { (40us, 70us) }
   is_full = @bytes == 513
   if since_break > 200ms or (quiet > latest and not is_full) { return none }
   match timed.event {
-    :low(length) if is_full and 200us <= length <= 1ms => Desk {
+    :low(length) if is_full and 200us <= length <= 1ms => HealthyTraffic {
       bytes: 0,
       quiet: 0s,
       since_break: 0s,
     }
     :low(_) => none
-    :byte(value) if not is_full and quiet >= earliest and (@bytes > 0 or value == 0) => Desk {
-      bytes: @bytes + 1,
-      quiet: 0s,
-      since_break,
-    }
+    :byte(value)
+      if not is_full and quiet >= earliest and (@bytes > 0 or value == 0) => HealthyTraffic {
+        bytes: @bytes + 1,
+        quiet: 0s,
+        since_break,
+      }
     :byte(_) | :error if not is_full => none
-    else => Desk { ..self, quiet, since_break }
+    else => HealthyTraffic { ..self, quiet, since_break }
   }
 }
 
 // Whether the frame that's still to count for the signal is the desk's, and is on schedule.
-spec fn Desk.is_sending(self, frame: Passing) -> Bool {
+spec fn HealthyTraffic.is_sending(self, frame: Passing) -> Bool {
   @bytes == frame.bytes.size <= 512
     and @quiet == frame.quiet <= 150us
     and @since_break.micros() <= @quiet.micros() + if @bytes == 0 { 0 } else { 80 + 70 * @bytes }
@@ -426,24 +435,24 @@ pub fn changes_of_address_lose_no_signal(
 ) -> ProofOnly<Bool> {
   claim if succeeds { result }
 
-  var receiver = Receiver.new(fixture, address), healthy: Desk? = none
+  var receiver = Receiver.new(fixture, address), healthy: HealthyTraffic? = none
   spec start = place_of(receiver)
   for at, call in calls {
-    invariant keeps_up(receiver, listen(calls[..at], start))
-    invariant if healthy is some(desk) {
-      now = listen(calls[..at], start)
+    invariant keeps_up(receiver, line_after(calls[..at], start))
+    invariant if healthy is some(traffic) {
+      now = line_after(calls[..at], start)
       receiver.signal() == :present
-        and desk.since_break <= 200ms
+        and traffic.since_break <= 200ms
         and if now.is_in_frame() or now.unread is not none {
-          desk.is_sending(now.unread else now.frame)
-            and receiver.silence() <= 200ms + desk.since_break
+          traffic.is_sending(now.unread else now.frame)
+            and receiver.silence() <= 200ms + traffic.since_break
         } else {
-          receiver.silence() <= desk.since_break
+          receiver.silence() <= traffic.since_break
         }
     }
 
-    report = step(call, edit receiver, proof_only(listen(calls[..at], start)))
-    if healthy is some(desk) { healthy = desk.after(call) }
+    report = call_and_keep_up(call, edit receiver, proof_only(line_after(calls[..at], start)))
+    if healthy is some(traffic) { healthy = traffic.after(call) }
     if healthy is none and report.frame == :applied { healthy = between_frames }
   }
 
@@ -503,7 +512,7 @@ spec fn due_fade(calls: [Call], fixture: Fixture, start: Place, level: Level) ->
   before = due_fade(earlier, fixture, start, level)
   fade = before.after_silence(latest, last.elapsed(), fixture, level)
   if not applies_frame(calls, start) { return fade }
-  now = listen(calls, start)
+  now = line_after(calls, start)
   target = level_in(now.frame.bytes, now.place.address, level)
   if signal_after(latest, last.elapsed(), fixture) is :present | :lost {
     return Fade { ..fade, target }
@@ -540,7 +549,7 @@ pub fn levels_follow_their_fades(
   spec level = fixture.levels[index]
   for at, call in calls {
     invariant receiver.is_for(fixture)
-    invariant keeps_up(receiver, listen(calls[..at], start))
+    invariant keeps_up(receiver, line_after(calls[..at], start))
     invariant (receiver.signal() == :waiting) == (latest_look(calls[..at], fixture, start) is none)
     invariant if latest_look(calls[..at], fixture, start) is some(look) {
       receiver.silence() == look.age
@@ -557,8 +566,8 @@ pub fn levels_follow_their_fades(
     prove ticked.signal() == signal_after(latest, call.elapsed(), fixture)
     prove follows(ticked, index, level, aged)
     prove ticked.level(index) == aged.value()
-    report = step(call, edit receiver, proof_only(listen(calls[..at], start)))
-    spec now = listen(calls[..at + 1], start)
+    report = call_and_keep_up(call, edit receiver, proof_only(line_after(calls[..at], start)))
+    spec now = line_after(calls[..at + 1], start)
     prove (report.frame == :applied) == applies_frame(calls[..at + 1], start)
     prove if report.frame != :applied { follows(receiver, index, level, aged) }
     prove if report.frame == :applied {
@@ -641,7 +650,8 @@ pub fn a_signal_that_goes_is_reported_once(
   is_told_by_tick = ticked.receive(:tick, tick_at).signal_went
   is_told_by_event = ticked.receive(event, elapsed - tick_at).signal_went
   play_to_both(edit plain, edit ticked, later)
-  agrees_later = make(last, edit plain).signal_went == make(last, edit ticked).signal_went
+  agrees_later =
+    call_receiver(last, edit plain).signal_went == call_receiver(last, edit ticked).signal_went
   proof_only(
     is_told == (is_told_by_tick or is_told_by_event)
       and not (is_told_by_tick and is_told_by_event)
@@ -653,15 +663,15 @@ fn play_to_both(edit a: Receiver, edit b: Receiver, calls: [Call]) {
   proved require a.acts_like(b)
   claim a.acts_like(b)
 
-  for call in calls { make_of_both(call, edit a, edit b) }
+  for call in calls { call_both(call, edit a, edit b) }
 }
 
-fn make_of_both(call: Call, edit a: Receiver, edit b: Receiver) {
+fn call_both(call: Call, edit a: Receiver, edit b: Receiver) {
   proved require a.acts_like(b)
   claim a.acts_like(b)
 
-  _ = make(call, edit a)
-  _ = make(call, edit b)
+  _ = call_receiver(call, edit a)
+  _ = call_receiver(call, edit b)
 
   // The same address moves both sets of slots alike. Without this, the proof takes a long search.
   prove a.address == b.address
@@ -671,28 +681,28 @@ fn make_of_both(call: Call, edit a: Receiver, edit b: Receiver) {
 // Whatever came earlier, until a frame is applied or counts for the signal, whatever is on the line
 // does just what silence would to the levels, the fades and the signal, however the address
 // changes.
-pub fn skipped_frames_are_as_silence(
+pub fn uncounted_frames_are_as_silence(
   receiver: Receiver,
-  before: ProofOnly<Listener>,
+  before: ProofOnly<LineModel>,
   calls: [Call],
 ) -> ProofOnly<Bool> {
   proved require keeps_up(receiver, before)
   claim result
 
   var busy = copy receiver, silent = copy receiver
-  spec var listener: Listener = before
+  spec var model: LineModel = before
   spec var has_counted = false
   for call in calls {
-    // The listener only knows which frames count while the receiver keeps up with it.
-    invariant keeps_up(busy, listener)
+    // The model only knows which frames count while the receiver keeps up with it.
+    invariant keeps_up(busy, model)
     invariant has_counted or busy.lights_like(silent)
 
-    report = step(call, edit busy, proof_only(listener))
+    report = call_and_keep_up(call, edit busy, proof_only(model))
     if call is :receive(timed) { _ = silent.receive(:tick, timed.elapsed) }
     spec has_counted = has_counted
       or report.frame == :applied
-      or (listener.is_kept_alive_by(call) and silent.signal() is :present | :lost)
-    spec listener = listener.after(call)
+      or (model.is_kept_alive_by(call) and silent.signal() is :present | :lost)
+    spec model = model.after(call)
   }
 
   proof_only(has_counted or (look_alike(busy, silent) and busy.signal() == silent.signal()))
@@ -709,7 +719,7 @@ pub fn no_fade_runs_without_a_time(
   claim if succeeds { result }
 
   var receiver = Receiver.new(fixture, address), report = Report {}
-  for call in calls { report = make(call, edit receiver) }
+  for call in calls { report = call_receiver(call, edit receiver) }
 
   proof_only(
     not receiver.is_fading()
@@ -722,7 +732,7 @@ spec fn is_break(timed: Timed) -> Bool { timed.event is :low(length) and 200us <
 spec fn brings_break(call: Call) -> Bool { call is :receive(timed) and is_break(timed) }
 
 // Why this call spoils a frame that was sound until then, if it does.
-spec fn Listener.spoiler(self, call: Call) -> Reason? {
+spec fn LineModel.spoiler(self, call: Call) -> Reason? {
   if not @is_in_frame() { return none }
   frame = @after(call).frame
   :receive(timed) = call else return if frame.is_clean { none } else { some(:address_changed) }
@@ -737,7 +747,7 @@ spec fn Listener.spoiler(self, call: Call) -> Reason? {
 
 spec fn spoiler(calls: [Call], start: Place) -> Reason? {
   last = calls.last() else return none
-  listen(calls[..calls.size - 1], start).spoiler(last)
+  line_after(calls[..calls.size - 1], start).spoiler(last)
 }
 
 fn reason_in(report: Report) -> Reason? {
@@ -754,7 +764,8 @@ pub fn skipped_frames_say_why(fixture: Fixture, address: Int, calls: [Call]) -> 
   for at, call in calls {
     invariant reason == spoiler(calls[..at], start)
 
-    reason = reason_in(step(call, edit receiver, proof_only(listen(calls[..at], start))))
+    reason =
+      reason_in(call_and_keep_up(call, edit receiver, proof_only(line_after(calls[..at], start))))
   }
 
   proof_only(start.is_for(fixture, address) and reason == spoiler(calls, start))
@@ -776,7 +787,7 @@ pub fn each_frame_gets_one_verdict(
     invariant calls[..at].count(brings_break)
       == verdicts + if receiver.is_in_frame() { 1 } else { 0 }
 
-    report = step(call, edit receiver, proof_only(listen(calls[..at], start)))
+    report = call_and_keep_up(call, edit receiver, proof_only(line_after(calls[..at], start)))
     spec verdicts += if report.frame is none { 0 } else { 1 }
   }
 
@@ -803,16 +814,16 @@ pub fn other_bytes_leave_no_trace(
   var receiver = Receiver.new(fixture, address)
   spec start = place_of(receiver)
   for at, call in calls {
-    invariant receiver.has_map_of(fixture) and keeps_up(receiver, listen(calls[..at], start))
+    invariant receiver.has_map_of(fixture) and keeps_up(receiver, line_after(calls[..at], start))
 
-    _ = step(call, edit receiver, proof_only(listen(calls[..at], start)))
+    _ = call_and_keep_up(call, edit receiver, proof_only(line_after(calls[..at], start)))
   }
 
   var twin = copy receiver
   _ = receiver.receive(:byte(value), elapsed)
   _ = twin.receive(:byte(other_value), elapsed)
 
-  spec now = listen(calls, start)
+  spec now = line_after(calls, start)
   spec slot = now.frame.bytes.size
   spec matters = now.frame.is_sound()
     and if slot == 0 {
@@ -824,8 +835,8 @@ pub fn other_bytes_leave_no_trace(
   proof_only(matters or identical(receiver, twin))
 }
 
-// What an onlooker with a clock knows about one command. Times are microseconds from power-up.
-spec data Onlooker {
+// Where one command stands, by the README's rules. Times are microseconds from power-up.
+spec data CommandModel {
   // Two sound frames in a row have had other values, since power-up, a change of address or a
   // firing.
   is_let_go: Bool,
@@ -836,8 +847,8 @@ spec data Onlooker {
   is_due: Bool,  // The latest sound frame should fire it.
 }
 
-spec fn at_power_up() -> Onlooker {
-  Onlooker {
+spec fn at_power_up() -> CommandModel {
+  CommandModel {
     is_let_go: false,
     is_away: false,
     is_held: false,
@@ -848,8 +859,8 @@ spec fn at_power_up() -> Onlooker {
 }
 
 // It's as at power-up, since the latest frame's time only counts during a hold.
-spec fn Onlooker.after_move(self) -> Onlooker {
-  Onlooker { ..at_power_up(), last_frame_at: @last_frame_at }
+spec fn CommandModel.after_move(self) -> CommandModel {
+  CommandModel { ..at_power_up(), last_frame_at: @last_frame_at }
 }
 
 spec fn are_all_for(values: [u8], command: Command) -> Bool {
@@ -858,21 +869,21 @@ spec fn are_all_for(values: [u8], command: Command) -> Bool {
 
 // The control byte arrived at heard_at, in a sound frame that was complete at now. short_values has
 // the control bytes of the short frames since the sound frame before it.
-spec fn Onlooker.after_frame(
+spec fn CommandModel.after_frame(
   self,
   command: Command,
   short_values: [u8],
   value: u8,
   heard_at: Int,
   now: Int,
-) -> Onlooker {
+) -> CommandModel {
   is_held = command.low <= value <= command.high
   is_unbroken = @is_held and are_all_for(short_values, command) and now - @last_frame_at <= 250_000
   held_since = if is_unbroken { @held_since } else { heard_at }
   is_due = is_held and @is_let_go and heard_at - held_since >= command.hold.micros()
   is_away = not is_held
   is_let_go = (@is_away and is_away) or (@is_let_go and not is_due)
-  Onlooker { is_let_go, is_away, is_held, held_since, last_frame_at: now, is_due }
+  CommandModel { is_let_go, is_away, is_held, held_since, last_frame_at: now, is_due }
 }
 
 // In any history of up to 30,000 years, a command fires exactly when its value has been in every
@@ -898,43 +909,43 @@ pub fn commands_fire_once_when_held(
   spec var last_heard_at = 0
   spec var short_values: [u8] = []
   spec var agrees = true
-  spec var onlooker = at_power_up()
+  spec var model = at_power_up()
 
   for at, call in calls {
-    invariant keeps_up(receiver, listen(calls[..at], start))
+    invariant keeps_up(receiver, line_after(calls[..at], start))
     invariant receiver.has_control(slot, given.commands)
       and slot == receiver.address + given.channel - 1
-    invariant 0 <= onlooker.held_since <= last_heard_at <= onlooker.last_frame_at <= now
+    invariant 0 <= model.held_since <= last_heard_at <= model.last_frame_at <= now
     invariant if now < 1 << 60 {
       agrees
         and receiver.silence().micros() <= now
-        and (if onlooker.is_held {
+        and (if model.is_held {
           not receiver.is_in_unread_frame()
-            and receiver.silence().micros() == now - onlooker.last_frame_at
+            and receiver.silence().micros() == now - model.last_frame_at
         })
-        and receiver.has_lead(onlooker.last_frame_at - last_heard_at)
+        and receiver.has_lead(model.last_frame_at - last_heard_at)
         and receiver.has_held(
           index,
-          onlooker.is_let_go,
-          onlooker.is_away,
-          onlooker.is_held and are_all_for(short_values, command),
-          last_heard_at - onlooker.held_since,
+          model.is_let_go,
+          model.is_away,
+          model.is_held and are_all_for(short_values, command),
+          last_heard_at - model.held_since,
         )
     }
 
-    invariant if receiver.is_in_frame() and listen(calls[..at], start).frame.bytes.size > slot {
-      onlooker.last_frame_at <= heard_at <= now
+    invariant if receiver.is_in_frame() and line_after(calls[..at], start).frame.bytes.size > slot {
+      model.last_frame_at <= heard_at <= now
         and if now < 1 << 60 {
           receiver.has_heard(
-            listen(calls[..at], start).frame.bytes[slot],
+            line_after(calls[..at], start).frame.bytes[slot],
             receiver.silence().micros() - (now - heard_at),
           )
         }
     }
 
-    report = step(call, edit receiver, proof_only(listen(calls[..at], start)))
-    spec before = listen(calls[..at], start)
-    spec after = listen(calls[..at + 1], start)
+    report = call_and_keep_up(call, edit receiver, proof_only(line_after(calls[..at], start)))
+    spec before = line_after(calls[..at], start)
+    spec after = line_after(calls[..at + 1], start)
     spec slot = after.place.address + given.channel - 1
     spec now += call.elapsed().micros()
     spec heard_at = if call is :receive(timed)
@@ -946,12 +957,12 @@ pub fn commands_fire_once_when_held(
     }
 
     spec is_applied = report.frame == :applied
-    spec onlooker = if is_applied {
-      onlooker.after_frame(command, short_values, after.frame.bytes[slot], heard_at, now)
+    spec model = if is_applied {
+      model.after_frame(command, short_values, after.frame.bytes[slot], heard_at, now)
     } else if after.place != before.place {
-      onlooker.after_move()
+      model.after_move()
     } else {
-      onlooker
+      model
     }
 
     spec short_values = if is_applied {
@@ -963,22 +974,22 @@ pub fn commands_fire_once_when_held(
     }
 
     spec last_heard_at = if is_applied { heard_at } else { last_heard_at }
-    spec agrees = agrees and (report.command == index) == (is_applied and onlooker.is_due)
+    spec agrees = agrees and (report.command == index) == (is_applied and model.is_due)
   }
 
   proof_only(start.is_for(fixture, address) and if now < 1 << 60 { agrees })
 }
 
-// The law above has the receiver agree with the onlooker. The next three show that the onlooker's
+// The law above has the receiver agree with CommandModel. The next three show that the model's
 // rule does no harm, and speak only of what was seen: each sound frame, and the short ones that
 // led up to it, since power-up or the latest change of address.
 pub spec data Seen { short_values: [u8], value: u8, heard_at: Int, complete_at: Int }
 
 spec fn Seen.is_for(self, command: Command) -> Bool { command.low <= @value <= command.high }
 
-spec fn watch(frames: [Seen], command: Command) -> Onlooker {
+spec fn command_after(frames: [Seen], command: Command) -> CommandModel {
   last = frames.last() else return at_power_up()
-  before = watch(frames[..frames.size - 1], command)
+  before = command_after(frames[..frames.size - 1], command)
   before.after_frame(command, last.short_values, last.value, last.heard_at, last.complete_at)
 }
 
@@ -995,7 +1006,7 @@ spec fn is_steady(frames: [Seen], from: Int, command: Command) -> Bool {
 
 // Neither a fader that brushes past a reset nor a pulled cable can fire it.
 pub proof fn no_command_is_early(frames: [Seen], command: Command) {
-  claim if watch(frames, command).is_due {
+  claim if command_after(frames, command).is_due {
     any from in 0..frames.size {
       is_steady(frames, from, command)
         and frames[frames.size - 1].heard_at - frames[from].heard_at >= command.hold.micros()
@@ -1006,10 +1017,10 @@ pub proof fn no_command_is_early(frames: [Seen], command: Command) {
 }
 
 proof fn hold_has_a_start(frames: [Seen], command: Command) {
-  claim if watch(frames, command).is_held {
+  claim if command_after(frames, command).is_held {
     any from in 0..frames.size {
       is_steady(frames, from, command)
-        and frames[from].heard_at == watch(frames, command).held_since
+        and frames[from].heard_at == command_after(frames, command).held_since
     }
   }
 
@@ -1022,12 +1033,12 @@ proof fn hold_has_a_start(frames: [Seen], command: Command) {
 // changed.
 pub proof fn no_command_repeats(frames: [Seen], since: Int, command: Command) {
   require 0 <= since < frames.size
-  require since == 0 or watch(frames[..since], command).is_due
+  require since == 0 or command_after(frames[..since], command).is_due
   require every i in since + 1..frames.size {
     frames[i - 1].is_for(command) or frames[i].is_for(command)
   }
 
-  claim not watch(frames, command).is_due and not watch(frames, command).is_let_go
+  claim not command_after(frames, command).is_due and not command_after(frames, command).is_let_go
 
   if since < frames.size - 1 {
     no_command_repeats(frames[..frames.size - 1], since, command)
@@ -1043,9 +1054,10 @@ pub proof fn a_held_command_fires_once(frames: [Seen], from: Int, command: Comma
   spec last = frames.size - 1
   spec full_at = frames[from].heard_at + command.hold.micros()
   spec was_waiting = every i in from..last { frames[i].heard_at < full_at }
-  claim watch(frames, command).is_due == (was_waiting and frames[last].heard_at >= full_at)
-  claim watch(frames, command).is_let_go == (was_waiting and frames[last].heard_at < full_at)
-  claim watch(frames, command).held_since == frames[from].heard_at
+  claim command_after(frames, command).is_due == (was_waiting and frames[last].heard_at >= full_at)
+  claim command_after(frames, command).is_let_go
+    == (was_waiting and frames[last].heard_at < full_at)
+  claim command_after(frames, command).held_since == frames[from].heard_at
 
   if from < last { a_held_command_fires_once(frames[..last], from, command) }
 }
@@ -1059,7 +1071,7 @@ pub fn only_listed_commands_fire(fixture: Fixture, address: Int, calls: [Call]) 
   for call in calls {
     invariant receiver.command_count() == count and if fired is some(index) { index < count }
 
-    fired = make(call, edit receiver).command
+    fired = call_receiver(call, edit receiver).command
   }
 
   proof_only(if fired is some(index) { index < count })
@@ -1079,7 +1091,7 @@ pub fn addresses_are_judged_as_when_new(
   for call in calls {
     invariant receiver.has_map_of(fixture)
 
-    _ = make(call, edit receiver)
+    _ = call_receiver(call, edit receiver)
   }
 
   var when_new: BadFixture? = none, when_running: BadFixture? = none

@@ -12,10 +12,10 @@ test "a desk is healthy at each limit of the timing scheme, whatever the firmwar
     frame.push(Timed { event: :byte(u8(slot % 256)), elapsed: interval - 10us })
   }
 
-  var desk: Desk? = between_frames
+  var traffic: HealthyTraffic? = between_frames
   for at, timed in frame + frame + frame {
-    desk = desk?.after(:receive(timed))?.after(:set_address(at))
+    traffic = traffic?.after(:receive(timed))?.after(:set_address(at))
   }
 
-  expect desk is not none
+  expect traffic is not none
 }
