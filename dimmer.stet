@@ -222,7 +222,8 @@ pub fn Receiver.receive(edit self, event: Event, elapsed: Span) -> Report {
   }
 
   // With the watchdog's own claim, these say when the signal is lost and gone. `call_and_keep_up`
-  // in proved.stet says just when a frame that a change of address skipped ends the silence.
+  // in laws/line_model.stet says just when a frame that a change of address skipped ends the
+  // silence.
   claim @watchdog.loss_delay == old @watchdog.loss_delay
   claim @watchdog.silence
       == if result.frame == :applied { 0s } else { old @watchdog.silence + elapsed }

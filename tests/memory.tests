@@ -1,5 +1,5 @@
-// proved.stet shows that no other fixture's byte is kept. These show that no room is set aside for
-// one either.
+// laws/frames.stet shows that no other fixture's byte is kept. These show that no room is set aside
+// for one either.
 
 import bytes
 import sim
