@@ -10,7 +10,7 @@ import ./line { Slot, Span }
 import ./watchdog { signal_timeout }
 
 // The silence, here, is the time since the latest sound frame. A frame that a change of address
-// skips can restart it too, but no hold is under way then.
+// overtakes can restart it too, but no hold is under way then.
 pub type ControlChannel {
   pub readonly slot: Slot,
   pub readonly hold: Hold,

@@ -64,7 +64,7 @@ pub type Receiver {
   }
   claim @line.last_slot == @capture.slots[@capture.slots.size - 1]
   claim if @control is some(channel) {
-    channel.heard_at <= if @line.is_in_unread_frame() { 0s } else { @watchdog.silence }
+    channel.heard_at <= if @line.is_in_overtaken_frame() { 0s } else { @watchdog.silence }
   }
   claim @address <= @capture.slots[0]
   claim if @control is some(channel) {
@@ -81,7 +81,7 @@ pub fn Receiver.new(fixture: Fixture, address: Int) -> Receiver fails BadFixture
     result.address == address
       and result.is_for(fixture)
       and result.has_map_of(fixture)
-      and not result.is_in_frame()
+      and not result.owes_verdict()
   }
 
   claim if succeeds {
@@ -189,8 +189,8 @@ pub fn Receiver.set_address(edit self, address: Int) -> Report fails BadFixture 
   @address = first
   @capture.shift(distance)
   if edit @control is some(channel) { channel.move_to(channel.slot + distance) }
-  is_too_late = @line.move_to(@capture.slots[0], @line.last_slot + distance)
-  if is_too_late { Report { frame: :skipped(:address_changed) } } else { Report {} }
+  overtakes = @line.move_to(@capture.slots[0], @line.last_slot + distance)
+  if overtakes { Report { frame: :skipped(:address_changed) } } else { Report {} }
 }
 
 // Takes the next event on the line, and the time since the previous one. Only this moves
@@ -222,12 +222,11 @@ pub fn Receiver.receive(edit self, event: Event, elapsed: Span) -> Report {
   }
 
   // With the watchdog's own claim, these say when the signal is lost and gone. `call_and_keep_up`
-  // in laws/line_model.stet says just when a frame that a change of address skipped ends the
-  // silence.
+  // in laws/line_model.stet says just when an overtaken frame ends the silence.
   claim @watchdog.loss_delay == old @watchdog.loss_delay
   claim @watchdog.silence
       == if result.frame == :applied { 0s } else { old @watchdog.silence + elapsed }
-    or ((old self).is_in_unread_frame() and @watchdog.silence == 0s)
+    or ((old self).is_in_overtaken_frame() and @watchdog.silence == 0s)
   claim (@signal() == :waiting) == ((old self).signal() == :waiting and result.frame != :applied)
   claim result.signal == if @signal() == (old self).signal() { none } else { some(@signal()) }
 
@@ -247,7 +246,7 @@ pub fn Receiver.receive(edit self, event: Event, elapsed: Span) -> Report {
       if edit @control is some(channel) { channel.end_early(slots_heard) }
       report.frame = :skipped(:too_short)
     }
-    :passed_unread => @watchdog.keep_alive()
+    :overtaken_frame_passed => @watchdog.count_overtaken_frame()
     :slot(slot, value) => {
       if edit @control is some(channel) { channel.offer(slot, value, @watchdog.silence) }
       if @capture.offer(slot, value) {
@@ -348,18 +347,18 @@ internal spec fn Receiver.first_slot(self) -> Int { @capture.slots[0] }
 
 internal spec fn Receiver.last_slot(self) -> Int { @line.last_slot }
 
-internal spec fn Receiver.is_in_frame(self) -> Bool { @line.is_in_frame() }
+internal spec fn Receiver.owes_verdict(self) -> Bool { @line.owes_verdict() }
 
-internal spec fn Receiver.is_in_unread_frame(self) -> Bool { @line.is_in_unread_frame() }
+internal spec fn Receiver.is_in_overtaken_frame(self) -> Bool { @line.is_in_overtaken_frame() }
 
-internal spec fn Receiver.has_counted(self, bytes: [u8], quiet: Duration) -> Bool {
-  @line.has_counted(bytes, quiet)
+internal spec fn Receiver.is_in_step_with(self, bytes: [u8], quiet: Duration) -> Bool {
+  @line.is_in_step_with(bytes, quiet)
 }
 
 // Whether the receiver has counted and staged the frame that's under way.
 internal spec fn Receiver.is_following(self, bytes: [u8], quiet: Duration) -> Bool {
-  if @line.is_in_frame() {
-    @line.has_counted(bytes, quiet) and @capture.has_staged(bytes)
+  if @line.owes_verdict() {
+    @line.is_in_step_with(bytes, quiet) and @capture.has_staged(bytes)
   }
 }
 

@@ -3,6 +3,10 @@
 // A frame is a break, a type byte, and then up to 512 level bytes, one for each slot. The bytes
 // carry no labels and no checksum, so the limits below are chosen to make timing expose whatever
 // would shift the count.
+//
+// A change of address overtakes a frame if the fixture's first channel at the new address has
+// already passed. The frame gets its verdict at once, and isn't read. But the desk has done nothing
+// wrong, so the rest of the frame is still timed, and it may count for the signal.
 
 must not panic
 
@@ -47,13 +51,13 @@ pub type Step =
   | slot(Slot, u8)
   | ended_early(Size)  // A break came after only this many slots, in a frame with no other fault.
   | skipped(Reason)
-  | passed_unread  // A frame that a move skipped has reached the last slot, with no fault.
+  | overtaken_frame_passed  // An overtaken frame has reached the last slot, with no fault.
 
 type Phase =
   | wants_break
   | wants_type
   | wants_level
-  | unread  // A move has skipped this frame, so its bytes are only timed and counted.
+  | overtaken  // The frame has had its verdict, and its bytes are only timed and numbered.
 
 // Follows each frame as far as last_slot, and ignores the rest of it.
 pub type Line {
@@ -81,13 +85,12 @@ pub fn Line.hear(edit self, event: Event, elapsed: Span) -> Step {
   }
 }
 
-// Carries on reading the frame that's under way only if first_slot is still to come. Returns true
-// if it skipped one.
+// Takes the fixture's slots at a new address. Returns true if that overtakes a frame.
 pub fn Line.move_to(edit self, first_slot: Slot, last_slot: Slot) -> Bool {
   @last_slot = last_slot
-  is_too_late = @phase == :wants_level and @next_slot > first_slot
-  if is_too_late { @phase = :unread }
-  is_too_late
+  overtakes = @phase == :wants_level and @next_slot > first_slot
+  if overtakes { @phase = :overtaken }
+  overtakes
 }
 
 fn Line.hear_byte(edit self, value: u8, interval: Duration) -> Step {
@@ -106,18 +109,26 @@ fn Line.hear_byte(edit self, value: u8, interval: Duration) -> Step {
       if slot < @last_slot { @next_slot += 1 } else { @phase = :wants_break }
       :slot(slot, value)
     }
-    :unread => {
-      if not is_level_on_time(interval) { return @skip(:mistimed) }
-      if @next_slot < @last_slot {
-        @next_slot += 1
-        return :nothing
-      }
-
-      // This byte is the last slot, or comes after it if a move made that earlier.
-      @phase = :wants_break
-      :passed_unread
-    }
+    :overtaken => @hear_overtaken_byte(interval)
   }
+}
+
+// This is kept apart from the :wants_level arm for speed. Sharing that arm makes every byte that's
+// read choose between the two, which cost about 8% in bench/main.stet.
+fn Line.hear_overtaken_byte(edit self, interval: Duration) -> Step {
+  if not is_level_on_time(interval) {
+    @phase = :wants_break
+    return :nothing  // The frame gets no second verdict.
+  }
+
+  if @next_slot < @last_slot {
+    @next_slot += 1
+    return :nothing
+  }
+
+  // This byte is the last slot, or comes after it if the new address made that earlier.
+  @phase = :wants_break
+  :overtaken_frame_passed
 }
 
 fn is_level_on_time(interval: Duration) -> Bool {
@@ -125,24 +136,24 @@ fn is_level_on_time(interval: Duration) -> Bool {
 }
 
 fn Line.start(edit self) -> Step {
-  step: Step = if @is_in_frame() { :ended_early(@next_slot - 1) } else { :nothing }
+  step: Step = if @owes_verdict() { :ended_early(@next_slot - 1) } else { :nothing }
   @phase = :wants_type
   @next_slot = 1
   @quiet = 0s
   step
 }
 
-// Gives up the frame that's under way, if there is one.
+// Waits for the next break. A frame is only reported as skipped if it has had no verdict yet.
 fn Line.skip(edit self, reason: Reason) -> Step {
-  step: Step = if @is_in_frame() { :skipped(reason) } else { :nothing }
+  step: Step = if @owes_verdict() { :skipped(reason) } else { :nothing }
   @phase = :wants_break
   step
 }
 
 // Whether a frame is under way, and has no verdict yet.
-pub fn Line.is_in_frame(self) -> Bool { @phase is :wants_type | :wants_level }
+pub fn Line.owes_verdict(self) -> Bool { @phase is :wants_type | :wants_level }
 
-pub spec fn Line.is_in_unread_frame(self) -> Bool { @phase == :unread }
+pub spec fn Line.is_in_overtaken_frame(self) -> Bool { @phase == :overtaken }
 
 // Between frames, nothing depends on quiet.
 pub spec fn Line.acts_like(self, other: Line) -> Bool {
@@ -152,13 +163,13 @@ pub spec fn Line.acts_like(self, other: Line) -> Bool {
     and if @phase != :wants_break { @quiet == other.quiet }
 }
 
-// Whether the count is right, if these are the bytes since the break and the time since the
-// latest.
-pub spec fn Line.has_counted(self, bytes: [u8], quiet: Duration) -> Bool {
+// Whether the slot number and the timer are right, if these are the bytes since the break and the
+// time since the latest.
+pub spec fn Line.is_in_step_with(self, bytes: [u8], quiet: Duration) -> Bool {
   @quiet == quiet and match @phase {
     :wants_break => true
     :wants_type => bytes.size == 0 and @next_slot == 1
     :wants_level => bytes.size == @next_slot and bytes[0] == 0 and @next_slot <= @last_slot
-    :unread => bytes.size == @next_slot
+    :overtaken => bytes.size == @next_slot
   }
 }

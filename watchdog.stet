@@ -47,8 +47,8 @@ pub fn Watchdog.feed(edit self) {
   @silence = 0s
 }
 
-// Call this for a frame that only a change of address kept from being applied. It brings no levels,
-// so it can't take the light back from home.
-pub fn Watchdog.keep_alive(edit self) {
+// Call this when a frame that a change of address overtook has passed with no fault. It brings no
+// levels, so it can't take the light back from home.
+pub fn Watchdog.count_overtaken_frame(edit self) {
   if @signal is :present | :lost { @feed() }
 }

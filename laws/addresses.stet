@@ -32,7 +32,7 @@ spec fn event_in(call: Call) -> Timed {
 }
 
 // A frame that's applied is sound as it was heard, so the law about outages holds however the
-// address changes. One that's skipped only counts for the signal if it too was heard with no fault,
+// address changes. An overtaken one only counts for the signal if it too was heard with no fault,
 // as far as the fixture's last channel. If the address never changes, the laws depend on the line
 // alone.
 pub proof fn changes_of_address_make_no_frames(calls: [Call], heard: [Timed], start: Place) {
@@ -41,14 +41,14 @@ pub proof fn changes_of_address_make_no_frames(calls: [Call], heard: [Timed], st
   spec now = line_after(calls, start)
   claim if now.frame.is_clean { now.frame == passing(heard) }
   claim if applies_frame(calls, start) { completes_frame(heard, now.place.last_slot) }
-  claim if now.unread is some(frame) { frame == passing(heard) and frame.is_sound() }
+  claim if now.overtaken is some(frame) { frame == passing(heard) and frame.is_sound() }
 
-  claim if keeps_alive(calls, start) {
+  claim if completes_overtaken_frame(calls, start) {
     passing(heard).is_sound() and passing(heard).bytes.size > now.place.last_slot
   }
 
   claim if (every i in 0..calls.size { calls[i] is :receive(_) }) {
-    now == LineModel { place: start, frame: passing(heard), unread: none }
+    now == LineModel { place: start, frame: passing(heard), overtaken: none }
   }
 
   if calls.size > 0 {
@@ -116,8 +116,8 @@ pub fn changes_of_address_lose_no_signal(
       now = line_after(calls[..at], start)
       receiver.signal() == :present
         and traffic.since_break <= 200ms
-        and if now.is_in_frame() or now.unread is not none {
-          traffic.is_sending(now.unread else now.frame)
+        and if now.owes_verdict() or now.overtaken is not none {
+          traffic.is_sending(now.overtaken else now.frame)
             and receiver.silence() <= 200ms + traffic.since_break
         } else {
           receiver.silence() <= traffic.since_break

@@ -87,7 +87,7 @@ pub fn commands_fire_once_when_held(
       agrees
         and receiver.silence().micros() <= now
         and (if model.is_held {
-          not receiver.is_in_unread_frame()
+          not receiver.is_in_overtaken_frame()
             and receiver.silence().micros() == now - model.last_frame_at
         })
         and receiver.has_lead(model.last_frame_at - last_heard_at)
@@ -100,7 +100,8 @@ pub fn commands_fire_once_when_held(
         )
     }
 
-    invariant if receiver.is_in_frame() and line_after(calls[..at], start).frame.bytes.size > slot {
+    invariant if receiver.owes_verdict()
+        and line_after(calls[..at], start).frame.bytes.size > slot {
       model.last_frame_at <= heard_at <= now
         and if now < 1 << 60 {
           receiver.has_heard(
@@ -134,7 +135,7 @@ pub fn commands_fire_once_when_held(
 
     spec short_values = if is_applied {
       []
-    } else if brings_break(call) and before.is_in_frame() and before.frame.bytes.size > slot {
+    } else if brings_break(call) and before.owes_verdict() and before.frame.bytes.size > slot {
       short_values + [before.frame.bytes[slot]]
     } else {
       short_values

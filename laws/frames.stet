@@ -75,7 +75,7 @@ pub fn each_frame_gets_one_verdict(
   spec var verdicts = 0
   for at, call in calls {
     invariant calls[..at].count(brings_break)
-      == verdicts + if receiver.is_in_frame() { 1 } else { 0 }
+      == verdicts + if receiver.owes_verdict() { 1 } else { 0 }
 
     report = call_and_keep_up(call, edit receiver, proof_only(line_after(calls[..at], start)))
     spec verdicts += if report.frame is none { 0 } else { 1 }

@@ -73,10 +73,10 @@ spec fn Place.is_for(self, fixture: Fixture, address: Int) -> Bool {
 spec data LineModel {
   place: Place,
   frame: Passing,
-  unread: Passing?,  // A frame that a change skipped, while it may still count for the signal.
+  overtaken: Passing?,  // A frame that a change overtook, while it may still count for the signal.
 }
 
-spec fn LineModel.is_in_frame(self) -> Bool { @frame.is_undecided(@place.last_slot) }
+spec fn LineModel.owes_verdict(self) -> Bool { @frame.is_undecided(@place.last_slot) }
 
 // A frame outlasts a change only if it has no verdict yet, and none of the new channels has passed.
 spec fn LineModel.moved_to(self, address: Int) -> LineModel {
@@ -88,24 +88,26 @@ spec fn LineModel.moved_to(self, address: Int) -> LineModel {
   }
 
   if distance == 0 or address < 1 or place.last_slot > 512 { return self }
-  is_clean = @is_in_frame() and @frame.bytes.size <= place.first_slot
-  unread = if @is_in_frame() and not is_clean { some(@frame) } else { @unread }
-  LineModel { place, frame: Passing { ..@frame, is_clean }, unread }
+  is_clean = @owes_verdict() and @frame.bytes.size <= place.first_slot
+  overtaken = if @owes_verdict() and not is_clean { some(@frame) } else { @overtaken }
+  LineModel { place, frame: Passing { ..@frame, is_clean }, overtaken }
 }
 
-// Whether this call brings a byte at or past the fixture's last channel, in a frame that a change
-// skipped, and that has had no fault so far and hasn't yet counted.
-spec fn LineModel.is_kept_alive_by(self, call: Call) -> Bool {
+// Whether this call brings a byte at or past the fixture's last channel, in an overtaken frame
+// that has had no fault so far and hasn't yet counted.
+spec fn LineModel.is_overtaken_frame_completed_by(self, call: Call) -> Bool {
   :receive(timed) = call else return false
-  unread = @unread else return false
-  frame = unread.after(timed)
+  overtaken = @overtaken else return false
+  frame = overtaken.after(timed)
   timed.event is :byte(_) and frame.is_sound() and frame.bytes.size > @place.last_slot
 }
 
-spec fn LineModel.unread_after(self, timed: Timed) -> Passing? {
-  unread = @unread else return none
-  frame = unread.after(timed)
-  is_over = timed.event is :low(_) or not frame.is_sound() or @is_kept_alive_by(:receive(timed))
+spec fn LineModel.overtaken_after(self, timed: Timed) -> Passing? {
+  overtaken = @overtaken else return none
+  frame = overtaken.after(timed)
+  is_over = timed.event is :low(_)
+    or not frame.is_sound()
+    or @is_overtaken_frame_completed_by(:receive(timed))
   if is_over { none } else { frame }
 }
 
@@ -114,7 +116,7 @@ spec fn LineModel.after(self, call: Call) -> LineModel {
     :receive(timed) => LineModel {
       ..self,
       frame: @frame.after(timed),
-      unread: @unread_after(timed),
+      overtaken: @overtaken_after(timed),
     }
     :set_address(address) => @moved_to(address)
   }
@@ -129,7 +131,7 @@ spec fn LineModel.is_completed_by(self, call: Call) -> Bool {
 
 // Why this call spoils a frame that was sound until then, if it does.
 spec fn LineModel.spoiler(self, call: Call) -> Reason? {
-  if not @is_in_frame() { return none }
+  if not @owes_verdict() { return none }
   frame = @after(call).frame
   :receive(timed) = call else return if frame.is_clean { none } else { some(:address_changed) }
   match timed.event {
@@ -142,7 +144,7 @@ spec fn LineModel.spoiler(self, call: Call) -> Reason? {
 }
 
 spec fn line_after(calls: [Call], start: Place) -> LineModel {
-  last = calls.last() else return LineModel { place: start, frame: no_frame(), unread: none }
+  last = calls.last() else return LineModel { place: start, frame: no_frame(), overtaken: none }
   line_after(calls[..calls.size - 1], start).after(last)
 }
 
@@ -150,8 +152,9 @@ spec fn applies_frame(calls: [Call], start: Place) -> Bool {
   calls.last() is some(last) and line_after(calls[..calls.size - 1], start).is_completed_by(last)
 }
 
-spec fn keeps_alive(calls: [Call], start: Place) -> Bool {
-  calls.last() is some(last) and line_after(calls[..calls.size - 1], start).is_kept_alive_by(last)
+spec fn completes_overtaken_frame(calls: [Call], start: Place) -> Bool {
+  calls.last() is some(last)
+    and line_after(calls[..calls.size - 1], start).is_overtaken_frame_completed_by(last)
 }
 
 spec fn spoiler(calls: [Call], start: Place) -> Reason? {
@@ -173,11 +176,11 @@ fn reason_in(report: Report) -> Reason? {
 
 spec fn keeps_up(receiver: Receiver, model: LineModel) -> Bool {
   place_of(receiver) == model.place
-    and receiver.is_in_frame() == model.is_in_frame()
+    and receiver.owes_verdict() == model.owes_verdict()
     and receiver.is_following(model.frame.bytes, model.frame.quiet)
-    and receiver.is_in_unread_frame() == (model.unread is not none)
-    and if model.unread is some(frame) {
-      frame.is_sound() and receiver.has_counted(frame.bytes, frame.quiet)
+    and receiver.is_in_overtaken_frame() == (model.overtaken is not none)
+    and if model.overtaken is some(frame) {
+      frame.is_sound() and receiver.is_in_step_with(frame.bytes, frame.quiet)
     }
 }
 
@@ -194,7 +197,7 @@ fn call_and_keep_up(call: Call, edit receiver: Receiver, before: ProofOnly<LineM
   claim reason_in(result) == before.spoiler(call) by { cases call }
   claim if result.frame == :applied { receiver.has_read(after.frame.bytes) }
   claim if result.frame != :applied {
-    counts = before.is_kept_alive_by(call) and receiver.signal() is :present | :lost
+    counts = before.is_overtaken_frame_completed_by(call) and receiver.signal() is :present | :lost
     receiver.silence() == if counts { 0s } else { (old receiver).silence() + call.elapsed() }
   }
 

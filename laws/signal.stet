@@ -15,7 +15,7 @@ spec fn latest_look(calls: [Call], fixture: Fixture, start: Place) -> Look? {
 
   before = latest_look(calls[..calls.size - 1], fixture, start) else return none
   look = Look { ..before, age: before.age + last.elapsed() }
-  counts = keeps_alive(calls, start) and due_signal(look, fixture) != :gone
+  counts = completes_overtaken_frame(calls, start) and due_signal(look, fixture) != :gone
   if counts { Look { ..look, age: 0s } } else { look }
 }
 
@@ -91,7 +91,7 @@ pub fn uncounted_frames_are_as_silence(
     if call is :receive(timed) { _ = silent.receive(:tick, timed.elapsed) }
     spec has_counted = has_counted
       or report.frame == :applied
-      or (model.is_kept_alive_by(call) and silent.signal() is :present | :lost)
+      or (model.is_overtaken_frame_completed_by(call) and silent.signal() is :present | :lost)
     spec model = model.after(call)
   }
 
