@@ -87,19 +87,20 @@ pub spec fn are_apart(commands: [Command]) -> Bool {
   }
 }
 
-// Whether the two states say this of one command. is_away means that the latest sound frame was
-// outside its range, and held is in microseconds.
-pub spec fn Hold.says(
-  self,
-  index: Int,
+// How far one command has got toward firing.
+pub spec data Progress {
   is_let_go: Bool,
-  is_away: Bool,
-  is_held: Bool,
-  held: Int,
-) -> Bool {
+  is_away: Bool,  // The latest sound frame was outside its range.
+  is_held: Bool,  // That frame was in its range, and so was each short one since.
+  held_for: Int,  // In microseconds, if it's held.
+}
+
+// Whether the two states say this of the command at this index.
+pub spec fn Hold.has_progress(self, index: Int, progress: Progress) -> Bool {
+  Progress { is_let_go, is_away, is_held, held_for } = progress
   is_barred = @state.bars(index) or @earlier.bars(index)
   is_let_go != is_barred and (is_let_go or is_away != @state.bars(index)) and match @state {
-    :holding(same, so_far) if same == index => is_let_go and is_held and so_far.micros() == held
+    :holding(same, so_far) if same == index => is_let_go and is_held and so_far.micros() == held_for
     else => not (is_let_go and is_held)
   }
 }

@@ -21,3 +21,4 @@ import ./desk { Timed }
 import ./dimmer {
   BadFixture, Command, Control, Event, Fixture, Level, Reason, Receiver, Report, Signal, Span,
 }
+import ./hold { Progress }

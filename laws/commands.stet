@@ -90,21 +90,20 @@ pub fn commands_fire_once_when_held(
           not receiver.is_in_overtaken_frame()
             and receiver.silence().micros() == now - model.last_frame_at
         })
-        and receiver.has_lead(model.last_frame_at - last_heard_at)
-        and receiver.has_held(
-          index,
-          model.is_let_go,
-          model.is_away,
-          model.is_held and are_all_for(short_values, command),
-          last_heard_at - model.held_since,
-        )
+        and receiver.control_byte_led_by(model.last_frame_at - last_heard_at)
+        and receiver.has_progress(index, Progress {
+          is_let_go: model.is_let_go,
+          is_away: model.is_away,
+          is_held: model.is_held and are_all_for(short_values, command),
+          held_for: last_heard_at - model.held_since,
+        })
     }
 
     invariant if receiver.owes_verdict()
         and line_after(calls[..at], start).frame.bytes.size > slot {
       model.last_frame_at <= heard_at <= now
         and if now < 1 << 60 {
-          receiver.has_heard(
+          receiver.has_pending_control_byte(
             line_after(calls[..at], start).frame.bytes[slot],
             receiver.silence().micros() - (now - heard_at),
           )
