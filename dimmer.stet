@@ -46,29 +46,45 @@ pub fn Report.has_new_levels(self) -> Bool {
 // A level, the positions of its bytes in the capture, and where its latest fade back started.
 type Source { level: Level, coarse: u16, fine: u16?, start: u16 = 0 }
 
+// One fixture's end of the cable. Give each event to `receive`, and read the light from `level`.
 pub type Receiver {
-  line: Line,
-  capture: Capture,
-  watchdog: Watchdog,
-  control: ControlChannel?,
-  sources: List<Source>,
-  back_clock: FadeClock,  // This stands still while the signal is gone.
-  home_clock: FadeClock,  // This only counts while the signal is gone.
+  line: Line,                // Times each frame, and numbers its slots.
+  capture: Capture,          // Keeps the bytes of the fixture's own slots.
+  watchdog: Watchdog,        // Notices when the frames stop.
+  control: ControlChannel?,  // Decides when a command fires.
+  sources: List<Source>,     // One for each level, in the fixture's order.
+  back_clock: FadeClock,     // This stands still while the signal is gone.
+  home_clock: FadeClock,     // This only counts while the signal is gone.
   pub readonly address: Slot,
 }
+  // Each level reads its own slots, at the present address.
   claim every source in @sources { source.is_placed(@capture.slots, @address) }
+
+  // No fade is too long for the arithmetic in `faded`.
   claim every source in @sources {
     max(source.level.fade_home, source.level.fade_back) <= longest_fade
   }
+
+  // The levels share the two clocks, so neither stops before any level's fade is over.
   claim every source in @sources {
     source.level.fade_back <= @back_clock.longest
       and source.level.time_to_home() <= @home_clock.longest
   }
+
+  // The line follows a frame just as far as the last slot that's captured.
   claim @line.last_slot == @capture.slots[@capture.slots.size - 1]
+
+  // A control byte is timed by the silence, so `confirm` needs that not to have restarted since. An
+  // overtaken frame restarts it with no `confirm`, which is safe because the change of address has
+  // cleared heard_at, and none of that frame's later bytes is read.
   claim if @control is some(channel) {
     channel.heard_at <= if @line.is_in_overtaken_frame() { 0s } else { @watchdog.silence }
   }
+
+  // No slot comes before the address, so no new address can move one below slot 1.
   claim @address <= @capture.slots[0]
+
+  // The control slot is captured too, so a frame isn't applied until its control byte has passed.
   claim if @control is some(channel) {
     any i in 0..@capture.slots.size { @capture.slots[i] == channel.slot }
   }
@@ -115,8 +131,7 @@ pub fn Receiver.new(fixture: Fixture, address: Int) -> Receiver fails BadFixture
   var control_channel: ControlChannel? = none
   if fixture.control is some(given) {
     prove fixture.has_channel(given.channel)
-    control_channel =
-      ControlChannel.new(slots[position(slots, address + given.channel - 1)], given.commands)
+    control_channel = ControlChannel.new(address + given.channel - 1, given.commands)
   }
 
   Receiver {
@@ -145,54 +160,6 @@ fn position(slots: [Slot], slot: Int) -> u16 {
   claim result < slots.size and slots[result] == slot
 
   u16(slots.find_where(each => each == slot) else never)
-}
-
-// Moves all the fixture's channels to a new address, between any two events. The report is empty,
-// unless the change comes too late for the frame that's under way.
-pub fn Receiver.set_address(edit self, address: Int) -> Report fails BadFixture {
-  claim never allocates
-  claim terminates
-
-  // The light doesn't move, and the signal and the fades keep their clocks.
-  claim @lights_like(old self)
-  claim every i in 0..@level_count() { @level(i) == (old self).level(i) }
-  claim if succeeds {
-    @address == address
-      and (result == Report {} or result == Report { frame: :skipped(:address_changed) })
-  }
-
-  // The map stays as it is, and has to fit. A refusal names the lowest channel that doesn't.
-  claim every channel in 1..=512 { @watches(channel) == (old self).watches(channel) }
-  claim succeeds == (1 <= address and old @line.last_slot + address - old @address <= 512)
-  claim if fails fault {
-    if 1 <= address <= 512 {
-      fault is :past_last_slot(channel)
-        and @watches(channel)
-        and address + channel - 1 > 512
-        and every lower in 1..channel {
-          if @watches(lower) { address + lower - 1 <= 512 }
-        }
-    } else {
-      fault == :bad_address(address)
-    }
-  }
-
-  // A refused address, or the same one, leaves no trace.
-  claim if fails or address == old @address { identical(self, old self) }
-  claim if address == old @address { succeeds and result == Report {} }
-
-  first = Slot.of(address) else fail :bad_address(address)
-  if first == @address { return Report {} }
-  distance = first - @address
-  for slot in @capture.slots {
-    if slot + distance > line.slot_count { fail :past_last_slot(slot - @address + 1) }
-  }
-
-  @address = first
-  @capture.shift(distance)
-  if edit @control is some(channel) { channel.move_to(channel.slot + distance) }
-  overtakes = @line.move_to(@capture.slots[0], @line.last_slot + distance)
-  if overtakes { Report { frame: :skipped(:address_changed) } } else { Report {} }
 }
 
 // Takes the next event on the line, and the time since the previous one. Only this moves
@@ -251,11 +218,9 @@ pub fn Receiver.receive(edit self, event: Event, elapsed: Span) -> Report {
     :overtaken_frame_passed => @watchdog.count_overtaken_frame()
     :slot(slot, value) => {
       if edit @control is some(channel) { channel.offer(slot, value, @watchdog.silence) }
-      if @capture.offer(slot, value) {
-        if @signal() is :waiting | :gone { @start_fading_back() }
-        @capture.go_live()
-        if edit @control is some(channel) { report.command = channel.confirm(@watchdog.silence) }
-        @watchdog.feed()
+      is_last_channel = @capture.offer(slot, value)
+      if is_last_channel {
+        report.command = @apply_frame()
         report.frame = :applied
       }
     }
@@ -263,6 +228,18 @@ pub fn Receiver.receive(edit self, event: Event, elapsed: Span) -> Report {
 
   if @signal() != signal_before { report.signal = @signal() }
   report
+}
+
+// Takes all the levels at once from the sound frame that has just been captured. Returns the index
+// of the command that it fires, if any.
+fn Receiver.apply_frame(edit self) -> Size? {
+  if @signal() is :waiting | :gone { @start_fading_back() }
+  @capture.go_live()
+
+  // `confirm` times the hold by the silence, so it has to come before `feed` sets that to 0s.
+  command = if edit @control is some(channel) { channel.confirm(@watchdog.silence) } else { none }
+  @watchdog.feed()
+  command
 }
 
 // Moves the clocks on. Returns true if a running fade reached another whole millisecond.
@@ -316,4 +293,52 @@ internal fn Receiver.sent_level(self, index: Size) -> u16 {
   coarse = u16(@capture.live[source.coarse])
   fine = source.fine else return coarse
   coarse * 256 + u16(@capture.live[fine])
+}
+
+// Moves all the fixture's channels to a new address, between any two events. The report is empty,
+// unless the change comes too late for the frame that's under way.
+pub fn Receiver.set_address(edit self, address: Int) -> Report fails BadFixture {
+  claim never allocates
+  claim terminates
+
+  // The light doesn't move, and the signal and the fades keep their clocks.
+  claim @lights_like(old self)
+  claim every i in 0..@level_count() { @level(i) == (old self).level(i) }
+  claim if succeeds {
+    @address == address
+      and (result == Report {} or result == Report { frame: :skipped(:address_changed) })
+  }
+
+  // The map stays as it is, and has to fit. A refusal names the lowest channel that doesn't.
+  claim every channel in 1..=512 { @watches(channel) == (old self).watches(channel) }
+  claim succeeds == (1 <= address and old @line.last_slot + address - old @address <= 512)
+  claim if fails fault {
+    if 1 <= address <= 512 {
+      fault is :past_last_slot(channel)
+        and @watches(channel)
+        and address + channel - 1 > 512
+        and every lower in 1..channel {
+          if @watches(lower) { address + lower - 1 <= 512 }
+        }
+    } else {
+      fault == :bad_address(address)
+    }
+  }
+
+  // A refused address, or the same one, leaves no trace.
+  claim if fails or address == old @address { identical(self, old self) }
+  claim if address == old @address { succeeds and result == Report {} }
+
+  first = Slot.of(address) else fail :bad_address(address)
+  if first == @address { return Report {} }
+  distance = first - @address
+  for slot in @capture.slots {
+    if slot + distance > line.slot_count { fail :past_last_slot(slot - @address + 1) }
+  }
+
+  @address = first
+  @capture.shift(distance)
+  if edit @control is some(channel) { channel.move_to(channel.slot + distance) }
+  overtakes = @line.move_to(@capture.slots[0], @line.last_slot + distance)
+  if overtakes { Report { frame: :skipped(:address_changed) } } else { Report {} }
 }
