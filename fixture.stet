@@ -1,4 +1,4 @@
-// A fixture's channel map, and the checks that it fits in a frame.
+// A fixture's levels and commands, and the checks that they make sense and fit in a frame.
 
 must not panic
 
@@ -83,7 +83,7 @@ pub fn Fixture.slots(self, address: Int) -> List<Slot> fails BadFixture {
   }
 
   first = Slot.of(address) else fail :bad_address(address)
-  is_used = @used_channels()
+  is_used = @check_consistency()
   var slots = List<Slot>()
   slots.reserve_exact(is_used.count(used => used))
   for channel in 1..slot_count + 1 {
@@ -110,9 +110,11 @@ pub fn Fixture.slots(self, address: Int) -> List<Slot> fails BadFixture {
 // Indexed by channel, so item 0 is spare.
 type ChannelSet = [Bool; slot_count + 1]
 
-fn Fixture.used_channels(self) -> ChannelSet fails BadFixture {
+// Checks the rules that don't depend on the address, and returns the channels that are used. It
+// finishes with each level before the next, so a refusal is about the first one that's at fault.
+fn Fixture.check_consistency(self) -> ChannelSet fails BadFixture {
   claim succeeds == @is_consistent()
-  claim if fails fault { @has_flaw(fault) }
+  claim if fails fault { @has_fault_at_any_address(fault) }
   claim if succeeds {
     every channel in 1..=slot_count { result[channel] == @has_channel(channel) }
   }
@@ -125,32 +127,35 @@ fn Fixture.used_channels(self) -> ChannelSet fails BadFixture {
 
     prove @uses(level.coarse) >= uses(@levels[..at + 1], level.coarse)
     prove if level.fine is some(fine) { @uses(fine) >= uses(@levels[..at + 1], fine) }
-    if level.fine is none and level.home > 255 { fail :home_too_high(level.coarse) }
-    if not (is_fade_time(level.fade_home) and is_fade_time(level.fade_back)) {
-      fail :bad_fade_time(level.coarse)
-    }
-
-    mark(edit is_used, level.coarse)
-    if level.fine is some(fine) { mark(edit is_used, fine) }
+    check_level(level)
+    check_and_mark_channel(edit is_used, level.coarse)
+    if level.fine is some(fine) { check_and_mark_channel(edit is_used, fine) }
   }
 
   if @control is some(control) {
     prove @uses(control.channel) == if is_used[control.channel] { 2 } else { 1 }
-    mark(edit is_used, control.channel)
+    check_and_mark_channel(edit is_used, control.channel)
     check_commands(control.commands)
   }
 
   is_used
 }
 
-fn mark(edit is_used: ChannelSet, channel: Channel) fails BadFixture {
+fn check_level(level: Level) fails BadFixture {
+  if level.fine is none and level.home > 255 { fail :home_too_high(level.coarse) }
+  if not (is_fade_time(level.fade_home) and is_fade_time(level.fade_back)) {
+    fail :bad_fade_time(level.coarse)
+  }
+}
+
+fn check_and_mark_channel(edit is_used: ChannelSet, channel: Channel) fails BadFixture {
   if is_used[channel] { fail :channel_used_twice(channel) }
   is_used[channel] = true
 }
 
 fn check_commands(commands: [Command]) fails BadFixture {
   claim succeeds == are_usable(commands)
-  claim if fails fault { have_flaw(commands, fault) }
+  claim if fails fault { is_fault_in_commands(commands, fault) }
 
   for index, command in commands {
     if command.low > command.high { fail :empty_command(index) }
@@ -223,11 +228,12 @@ pub spec fn Fixture.has_fault(self, address: Int, fault: BadFixture) -> Bool {
       and every lower in 1..channel {
         if @has_channel(lower) { address + lower - 1 <= 512 }
       }
-    else => @has_flaw(fault)
+    else => @has_fault_at_any_address(fault)
   }
 }
 
-spec fn Fixture.has_flaw(self, fault: BadFixture) -> Bool {
+// The part of has_fault that's about the rules in is_consistent.
+spec fn Fixture.has_fault_at_any_address(self, fault: BadFixture) -> Bool {
   match fault {
     :channel_used_twice(channel) => @uses(channel) > 1
     :home_too_high(channel) => any level in @levels {
@@ -236,11 +242,11 @@ spec fn Fixture.has_flaw(self, fault: BadFixture) -> Bool {
     :bad_fade_time(channel) => any level in @levels {
       level.coarse == channel and not level.has_usable_fades()
     }
-    else => @control is some(control) and have_flaw(control.commands, fault)
+    else => @control is some(control) and is_fault_in_commands(control.commands, fault)
   }
 }
 
-spec fn have_flaw(commands: [Command], fault: BadFixture) -> Bool {
+spec fn is_fault_in_commands(commands: [Command], fault: BadFixture) -> Bool {
   match fault {
     :empty_command(at) => at < commands.size and commands[at].low > commands[at].high
     :commands_overlap(a, b) => a < b < commands.size

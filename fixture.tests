@@ -64,6 +64,22 @@ test "a fixture may have only a control channel" {
   expect Fixture { levels: [], control: Control { channel: 512, commands: [] } }.slots(1) == [512]
 }
 
+test "of several faults, a refusal names the first in the fixture's own order" {
+  var fixture = with_control(1, [(9, 0)])
+  fixture.levels = [Level { coarse: 1, fine: 1, fade_back: 1us }, Level { coarse: 2, home: 256 }]
+  fixture.levels[1].fade_home = 1us
+  expect fixture.slots(0) fails :bad_address(0)
+  expect fixture.slots(512) fails :bad_fade_time(1)
+  fixture.levels[0].fade_back = 0s
+  expect fixture.slots(512) fails :channel_used_twice(1)
+  fixture.levels[0].fine = none
+  expect fixture.slots(512) fails :home_too_high(2)
+  fixture.levels[1] = Level { coarse: 2 }
+  expect fixture.slots(512) fails :channel_used_twice(1)
+  fixture.levels[0].coarse = 3
+  expect fixture.slots(512) fails :empty_command(0)
+}
+
 fn message(fault: BadFixture) -> Text { "{fault}" }
 
 test message {
