@@ -231,8 +231,9 @@ pub fn Receiver.receive(edit self, event: Event, elapsed: Span) -> Report {
 }
 
 // Takes all the levels at once from the sound frame that has just been captured. Returns the index
-// of the command that it fires, if any.
-fn Receiver.apply_frame(edit self) -> Size? {
+// of the command that it fires, if any. It's inline so that the proofs in laws/ see which fields it
+// leaves alone.
+inline fn Receiver.apply_frame(edit self) -> Size? {
   if @signal() is :waiting | :gone { @start_fading_back() }
   @capture.go_live()
 

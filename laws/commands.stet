@@ -114,6 +114,9 @@ pub fn commands_fire_once_when_held(
     spec before = line_after(calls[..at], start)
     spec after = line_after(calls[..at + 1], start)
     spec slot = after.place.address + given.channel - 1
+
+    // The control slot moves with the address. Without this, the search is much longer.
+    prove receiver.has_control(slot, given.commands) by { cases call }
     spec now += call.elapsed().micros()
     spec heard_at = if call is :receive(timed)
         and timed.event is :byte(_)
