@@ -1,40 +1,39 @@
 #!/bin/sh
-# Runs README.md's examples as they're shown, in a new project that has added this package.
+# Runs README.md's examples as they're shown, in the new project that its own commands make.
 set -eu
 
 package=$PWD
 project=$(mktemp -d)
 trap 'rm -rf "$project"' EXIT
 cd "$project"
-cp "$package/package.stet" .
-stet add "$package" stage/dimmer
 
-# Prints the Stet example that has this number.
+# Prints the example in this language that has this number.
 example() {
-  awk -v wanted="$1" '/^```/ { is_in = $0 == "```stet" && ++count == wanted; next } is_in' \
-    "$package/README.md"
+  awk -v language="$1" -v wanted="$2" \
+    '/^```/ { is_in = $0 == "```" language && ++count == wanted; next } is_in' "$package/README.md"
 }
 
 expect_output() {
-  stet run "$1" > printed.txt
-  printf "$2" | diff - printed.txt
+  stet run > printed.txt
+  printf "$1" | diff - printed.txt
 }
 
-if [ -n "$(example 3)" ]; then
+if [ -n "$(example stet 3)$(example sh 2)" ]; then
   echo "README.md has an example that this script doesn't run."
   exit 1
 fi
 
-example 1 > first.stet
-expect_output first.stet '0 32768\n255 4660\n'
+eval "$(example sh 1 | sed 's|PATH/TO/THIS/FOLDER|"$package"|')"
+example stet 1 > src/main.stet
+expect_output '0 32768\n255 4660\n'
 
 # Four presses of the button, from two short of the last address that fits. With `fails nothing`, the
 # example only compiles if no refusal, at any address, can get out of it.
-cat > press.stet <<END
+cat > src/main.stet <<END
 import stage/dimmer { Control, Fixture, Level, Receiver }
 
 fn press(edit receiver: Receiver) fails nothing {
-$(example 2 | sed 's/^./  &/')
+$(example stet 2 | sed 's/^./  &/')
 }
 
 fn main() {
@@ -46,4 +45,4 @@ fn main() {
   }
 }
 END
-expect_output press.stet '508\n509\n509\n509\n'
+expect_output '508\n509\n509\n509\n'
