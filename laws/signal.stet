@@ -43,6 +43,7 @@ pub fn the_light_follows_the_latest_sound_frame(
   var receiver = Receiver.new(fixture, address)
   spec start = place_of(receiver)
   for at, call in calls {
+    // No call changes the levels' settings or the loss delay.
     invariant receiver.is_for(fixture)
 
     // Without this, the proof takes a long search.
